@@ -1,0 +1,1 @@
+// Condenses an earthquake's local shaking reports into television caption pages.
