@@ -1,1 +1,3 @@
 // Condenses an earthquake's local shaking reports into television caption pages.
+
+import ./src/width
