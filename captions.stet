@@ -1,3 +1,4 @@
 // Condenses an earthquake's local shaking reports into television caption pages.
 
 import ./src/width
+import ./src/atlas

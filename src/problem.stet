@@ -6,6 +6,10 @@ pub type PlaceProblem =
   | unknown_parent(Int)
   // Following the place's parents never reaches the top.
   | parent_cycle(Int)
+  // The name is empty, or has a space or an invisible character.
+  | bad_name(Int)
+  // Not even the names of its regions tell this town apart from an earlier one.
+  | same_name(Int)
 
 PlaceProblem is Shown {
   fn text(self) -> Text {
@@ -13,6 +17,8 @@ PlaceProblem is Shown {
       :repeated_code(code) => "two places have the code {code}"
       :unknown_parent(code) => "the parent of place {code} isn't in the list"
       :parent_cycle(code) => "the parents of place {code} go round in a circle"
+      :bad_name(code) => "the name of place {code} is empty, or has a character that isn't allowed"
+      :same_name(code) => "town {code} can't be told apart from another by its name and regions"
     }
   }
 }

@@ -1,0 +1,76 @@
+// Chooses a name for each place that a viewer can't take for another place.
+
+import unicode
+import ./hierarchy { Node }
+
+// Returns true if the name reads as one name. A space would make it look like two places, and a
+// control character could break its line. Private-use characters are how broadcasters write rare
+// kanji, so those are allowed.
+pub fn is_valid_name(name: Str) -> Bool {
+  chars = name.char_list()
+  first = chars.first() else return false
+  unicode.char_width(first) > 0 and chars.all(c => is_visible(c) or is_variation_selector(c))
+}
+
+fn is_visible(c: Char) -> Bool {
+  is_drawn = unicode.is_printable(c) or unicode.category(c) is :private_use
+  is_drawn and not c.is_space() and not unicode.is_default_ignorable(c)
+}
+
+fn is_variation_selector(c: Char) -> Bool { Int(c) is 0xfe00..=0xfe0f | 0xe0100..=0xe01ef }
+
+// Returns a key that's the same for names that a viewer would read as the same, such as ニセコ町
+// and ﾆｾｺ町, or 鎌ケ谷市 and 鎌ヶ谷市.
+pub fn reading_key(name: Str) -> Text {
+  var plain = ""
+  for c in name.chars {
+    if not is_variation_selector(c) { plain.push_char(c) }
+  }
+
+  unicode.nfkc(plain).replace("ヶ", "ケ")
+}
+
+// Which ground a text could refer to. A region with just one child is the same ground as that
+// child, so the two can share a name.
+type Meaning = only(Ground) | several
+
+// Two places in a tree have the same towns exactly when they have the same first town and as many.
+data Ground { first_town: Int, town_count: Size }
+
+// What each way of writing each place could mean.
+pub type Glossary { meanings: Map<Text, Meaning> }
+
+pub fn Glossary.new(nodes: [Node]) -> Glossary {
+  var meanings = Map<Text, Meaning>()
+  for node in nodes {
+    first_town = node.towns.first() else panic("every place has a town")
+    meaning = Meaning.only(Ground { first_town, town_count: node.towns.size })
+    for text in ways_to_write(node) {
+      edit known = meanings.get_or_insert(reading_key(text), meaning)
+      if known != meaning { known = :several }
+    }
+  }
+
+  Glossary { meanings }
+}
+
+// Returns the first way of writing a place that couldn't be a way of writing any other.
+pub fn Glossary.clear_name(self, node: Node) -> Text? {
+  for text in ways_to_write(node) {
+    if @meanings.get(reading_key(text)) is some(:only(_)) { return text }
+  }
+
+  none
+}
+
+// Returns a place's name after those of all its regions, as in an address.
+pub fn full_name(node: Node) -> Text { node.outer_names.join("") + node.name }
+
+// The best way comes first. Outer regions are tried before inner ones, since viewers everywhere
+// know where a prefecture is.
+fn ways_to_write(node: Node) -> List<Text> {
+  var ways: List<Text> = [node.name]
+  for outer_name in node.outer_names { ways.push(outer_name + node.name) }
+  ways.push(full_name(node))
+  ways
+}
