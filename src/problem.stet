@@ -22,3 +22,22 @@ PlaceProblem is Shown {
     }
   }
 }
+
+// Why a bulletin couldn't be made.
+pub type Problem =
+  // Two different reports have this id.
+  | conflicting_reports(Int)
+  // A correction names this id, and no report has it.
+  | unknown_report(Int)
+  // The report with this id is for a region, or for a code that isn't in the atlas.
+  | unknown_town(Int)
+
+Problem is Shown {
+  fn text(self) -> Text {
+    match self {
+      :conflicting_reports(id) => "two different reports have the id {id}"
+      :unknown_report(id) => "there's no report {id} to correct"
+      :unknown_town(id) => "report {id} isn't for a town in the atlas"
+    }
+  }
+}
