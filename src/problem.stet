@@ -31,6 +31,10 @@ pub type Problem =
   | unknown_report(Int)
   // The report with this id is for a region, or for a code that isn't in the atlas.
   | unknown_town(Int)
+  // The screen's width or height is less than 1.
+  | empty_screen
+  // The name of the town with this code doesn't fit on a line.
+  | too_narrow(Int)
 
 Problem is Shown {
   fn text(self) -> Text {
@@ -38,6 +42,8 @@ Problem is Shown {
       :conflicting_reports(id) => "two different reports have the id {id}"
       :unknown_report(id) => "there's no report {id} to correct"
       :unknown_town(id) => "report {id} isn't for a town in the atlas"
+      :empty_screen => "the screen's width and height have to be at least 1"
+      :too_narrow(code) => "the screen is too narrow for the name of town {code}"
     }
   }
 }
