@@ -1,0 +1,87 @@
+import ./src/hierarchy { Place }
+import ./src/reports { Intensity }
+
+const wajima = 111
+const suzu = 112
+const noto = 113
+const kanazawa = 121
+const komatsu = 122
+const fuchu_tokyo = 21
+const chofu = 22
+const fuchu_hiroshima = 31
+
+fn sample_atlas() -> Atlas {
+  Atlas.new([
+    Place { code: 1, parent: none, name: "石川県" },
+    Place { code: 11, parent: 1, name: "石川県能登地方" },
+    Place { code: wajima, parent: 11, name: "輪島市" },
+    Place { code: suzu, parent: 11, name: "珠洲市" },
+    Place { code: noto, parent: 11, name: "能登町" },
+    Place { code: 12, parent: 1, name: "石川県加賀" },
+    Place { code: kanazawa, parent: 12, name: "金沢市" },
+    Place { code: komatsu, parent: 12, name: "小松市" },
+    Place { code: 2, parent: none, name: "東京都" },
+    Place { code: fuchu_tokyo, parent: 2, name: "府中市" },
+    Place { code: chofu, parent: 2, name: "調布市" },
+    Place { code: 3, parent: none, name: "広島県" },
+    Place { code: fuchu_hiroshima, parent: 3, name: "府中市" },
+  ])
+}
+
+// Each report's id is its town's code.
+fn at(intensity: Intensity, towns: [Int]) -> List<Report> {
+  towns.map(town => Report { id: town, town, intensity })
+}
+
+// Returns all the lines, with ＿ for a full-width space.
+fn drawn(bulletin: Bulletin) -> List<Text> {
+  bulletin.pages.flat_map(page => page.lines.map(line => line.text.replace("\u{3000}", "＿")))
+}
+
+fn captions(reports: [Report], width: Int = 40, corrections: [Correction] = []) -> List<Text> {
+  drawn(compose(sample_atlas(), reports, corrections, Screen { width, height: 9 }))
+}
+
+test "the strongest come first, and equals are in the atlas's order" {
+  reports = at(:five_lower, [chofu, wajima]) + at(:seven, [komatsu]) + at(:five_upper, [suzu])
+  expect captions(reports) == ["震度７＿＿小松市", "震度５強＿珠洲市", "震度５弱＿輪島市＿調布市"]
+}
+
+test "the largest region whose towns all agree replaces them" {
+  expect captions(at(:four, [wajima, suzu, noto, kanazawa])) == ["震度４＿＿石川県能登地方＿金沢市"]
+  expect captions(at(:four, [wajima, suzu, noto, kanazawa, komatsu])) == ["震度４＿＿石川県"]
+}
+
+test "a town that hasn't reported keeps its region's name off the screen" {
+  expect captions(at(:four, [wajima, suzu])) == ["震度４＿＿輪島市＿珠洲市"]
+}
+
+test "lower and upper are different intensities" {
+  expect captions(at(:six_lower, [kanazawa]) + at(:six_upper, [komatsu]))
+    == ["震度６強＿小松市", "震度６弱＿金沢市"]
+}
+
+test "a correction can split a region or complete it" {
+  weaker = [Correction { report: komatsu, intensity: :three }]
+  expect captions(at(:four, [kanazawa, komatsu]), corrections: weaker)
+    == ["震度４＿＿金沢市", "震度３＿＿小松市"]
+  expect captions(at(:three, [kanazawa]) + at(:four, [komatsu]), corrections: weaker)
+    == ["震度３＿＿石川県加賀"]
+}
+
+test "a region whose name doesn't fit is shown by its towns" {
+  expect captions(at(:two, [wajima, suzu, noto]), 24) == ["震度２＿＿石川県能登地方"]
+  expect captions(at(:two, [wajima, suzu, noto]), 23)
+    == ["震度２＿＿輪島市", "＿＿＿＿＿珠洲市", "＿＿＿＿＿能登町"]
+}
+
+test "a shared name is told apart even if the other town hasn't reported" {
+  expect captions(at(:three, [fuchu_hiroshima])) == ["震度３＿＿広島県府中市"]
+  expect captions(at(:three, [fuchu_hiroshima]), 21) fails :too_narrow(fuchu_hiroshima)
+}
+
+test "a report for a whole region is refused" {
+  expect captions(at(:three, [11])) fails :unknown_town(11)
+}
+
+expect captions([]).is_empty()
