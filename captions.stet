@@ -2,19 +2,28 @@
 
 import ./src/atlas { Atlas }
 import ./src/bulletin { Bulletin }
+import ./src/changes { History }
 import ./src/condense
 import ./src/layout { Screen }
-import ./src/problem { Problem }
+import ./src/problem { PlaceProblem, Problem }
 import ./src/reports as reporting { Correction, Report }
 
 // Makes the pages for one earthquake. Pass all its reports so far, in any order, and all its
-// corrections, oldest first.
+// corrections, oldest first. Changes since `previous` are marked, and with none, nothing is.
 export fn compose(
   atlas: Atlas,
   reports: [Report],
   corrections: [Correction],
   screen: Screen,
+  previous: Bulletin?,
 ) -> Bulletin fails Problem {
-  intensities = reporting.by_town(atlas.towns, reports, corrections)
-  layout.lay_out(condense.entries(atlas, intensities, screen.width), screen)
+  now = reporting.by_town(atlas.towns, reports, corrections)
+  before = if previous is some(aired) { changes.shown_by(aired, atlas.towns) } else { now }
+  layout.lay_out(condense.entries(atlas, History { before, now }, screen.width), screen)
 }
+
+// Returns a message for a log, in English.
+export fn explain(problem: Problem) -> Text { "{problem}" }
+
+// Returns a message for a log, in English.
+export fn explain_place(problem: PlaceProblem) -> Text { "{problem}" }

@@ -39,7 +39,7 @@ fn drawn(bulletin: Bulletin) -> List<Text> {
 }
 
 fn captions(reports: [Report], width: Int = 40, corrections: [Correction] = []) -> List<Text> {
-  drawn(compose(sample_atlas(), reports, corrections, Screen { width, height: 9 }))
+  drawn(compose(sample_atlas(), reports, corrections, Screen { width, height: 9 }, none))
 }
 
 test "the strongest come first, and equals are in the atlas's order" {
@@ -85,3 +85,63 @@ test "a report for a whole region is refused" {
 }
 
 expect captions([]).is_empty()
+
+// Returns the last of a series of bulletins, where each is given the one before it.
+fn last_bulletin(rounds: [List<Report>], width: Int = 40) -> Bulletin {
+  var previous: Bulletin? = none
+  for reports in rounds {
+    previous = compose(sample_atlas(), reports, [], Screen { width, height: 9 }, previous)
+  }
+
+  previous else panic("there's at least one round")
+}
+
+test "towns that are new, stronger or weaker are marked, and a withdrawn one comes last" {
+  first = at(:four, [wajima, suzu, noto, chofu])
+  second = at(:seven, [wajima]) + at(:four, [suzu, kanazawa]) + at(:one, [noto])
+  expect drawn(last_bulletin([first, second]))
+    == ["震度７＿＿↑輪島市", "震度４＿＿珠洲市＿＋金沢市", "震度１＿＿↓能登町", "取り消し＿調布市"]
+}
+
+test "marks and withdrawals last for one bulletin" {
+  second = at(:seven, [wajima])
+  expect drawn(last_bulletin([at(:four, [wajima, suzu]), second, second])) == ["震度７＿＿輪島市"]
+}
+
+test "a town that comes back after its withdrawal is new" {
+  expect drawn(last_bulletin([at(:four, [suzu]), [], at(:four, [suzu])])) == ["震度４＿＿＋珠洲市"]
+}
+
+test "everything is new after an empty bulletin" {
+  expect drawn(last_bulletin([[], at(:four, [kanazawa, komatsu])])) == ["震度４＿＿＋石川県加賀"]
+}
+
+test "a region has its towns' mark if they agree, and a mark of its own if they don't" {
+  both = at(:four, [kanazawa, komatsu])
+  expect drawn(last_bulletin([both, both])) == ["震度４＿＿石川県加賀"]
+  expect drawn(last_bulletin([at(:one, [kanazawa]) + at(:two, [komatsu]), both]))
+    == ["震度４＿＿↑石川県加賀"]
+  expect drawn(last_bulletin([at(:four, [kanazawa]), both])) == ["震度４＿＿＊石川県加賀"]
+}
+
+test "a withdrawn region is listed by its towns" {
+  expect drawn(last_bulletin([at(:four, [kanazawa, komatsu]), []])) == ["取り消し＿金沢市＿小松市"]
+}
+
+test "a mark takes two cells" {
+  rounds: List<List<Report>> = [[], at(:four, [kanazawa, komatsu])]
+  expect drawn(last_bulletin(rounds, 22)) == ["震度４＿＿＋石川県加賀"]
+  expect drawn(last_bulletin(rounds, 21)) == ["震度４＿＿＋金沢市", "＿＿＿＿＿＋小松市"]
+  expect last_bulletin(rounds, 17) fails :too_narrow(kanazawa)
+}
+
+test "a previous bulletin with a town that the atlas lacks is refused" {
+  previous = last_bulletin([at(:four, [suzu])])
+  expect compose(
+    Atlas.new([]),
+    [],
+    [],
+    Screen { width: 40, height: 2 },
+    previous,
+  ) fails :unknown_previous_town(suzu)
+}

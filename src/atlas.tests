@@ -79,4 +79,9 @@ test "a name that wouldn't read as one name is refused" {
   expect labels(["甲県/{name}"]) fails :bad_name(1)
 }
 
+test "a name that would look like a change is refused" {
+  mark = each("＋", "+", "↑", "↓", "＊", "*")
+  expect labels(["甲県/{mark}森町"]) fails :bad_name(1)
+}
+
 expect labels(["\u{e000}町"]) == ["\u{e000}町"]

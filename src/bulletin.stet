@@ -7,11 +7,12 @@ pub data Bulletin { pages: List<Page> }
 
 pub data Page { lines: List<Line> }
 
-// Some places that had the same intensity.
+// Some places that had the same intensity, or that were all withdrawn.
 pub data Line {
   // What to draw: a heading or a blank margin, and then each entry after a full-width space.
   text: Text,
-  intensity: Intensity,
+  // This is none for a line of withdrawn towns.
+  intensity: Intensity?,
   entries: List<Entry>,
 }
 
@@ -19,10 +20,33 @@ pub data Line {
 pub data Entry {
   // The code of the town or the region.
   place: Int,
+  // The mark for its change, if that has one, and then its name.
   text: Text,
-  intensity: Intensity,
+  // This is none for a withdrawn town.
+  intensity: Intensity?,
+  change: Change,
   // The codes of the towns that the name stands for.
   towns: List<Int>,
+}
+
+// How a place differs from the previous bulletin.
+pub type Change =
+  | unchanged
+  | added
+  | raised
+  | lowered
+  // It's a region, and its towns didn't all change in the same way.
+  | mixed
+  // It's a town that was shown, and has no report left.
+  | withdrawn
+
+pub table mark(change: Change) -> Str {
+  :unchanged => ""
+  :added     => "＋"
+  :raised    => "↑"
+  :lowered   => "↓"
+  :mixed     => "＊"
+  :withdrawn => ""  // Its heading says so.
 }
 
 // All the names, in the order that a viewer reads them.

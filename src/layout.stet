@@ -23,7 +23,11 @@ const gap_cells = 2
 const blank_margin: Str = "\u{3000}\u{3000}\u{3000}\u{3000}"
 const margin_cells = 8
 
-table heading(intensity: Intensity) -> Str {
+fn heading(intensity: Intensity?) -> Str {
+  if intensity is some(known) { intensity_heading(known) } else { "取り消し" }
+}
+
+table intensity_heading(intensity: Intensity) -> Str {
   :one        => "震度１\u{3000}"
   :two        => "震度２\u{3000}"
   :three      => "震度３\u{3000}"

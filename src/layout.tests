@@ -1,5 +1,5 @@
 fn entries_at(intensity: Intensity, texts: [Str]) -> List<Entry> {
-  texts.map(text => Entry { place: text.size, text, intensity, towns: [] })
+  texts.map(text => Entry { place: text.size, text, intensity, change: :unchanged, towns: [] })
 }
 
 // Returns each page's lines, with ＿ for a full-width space.
@@ -41,6 +41,7 @@ test "a screen has to have a size, however large" {
 
 test "headings and gaps are as wide as the layout counts them" {
   expect cells(heading(each(Intensity.all))) == margin_cells
+  expect cells(heading(none)) == margin_cells
   expect cells(blank_margin) == margin_cells and cells(gap) == gap_cells
 }
 

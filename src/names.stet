@@ -1,6 +1,7 @@
 // Chooses a name for each place that a viewer can't take for another place.
 
 import unicode
+import ./bulletin { Change }
 import ./hierarchy { Node }
 
 // Returns true if the name reads as one name. A space would make it look like two places, and a
@@ -9,7 +10,16 @@ import ./hierarchy { Node }
 pub fn is_valid_name(name: Str) -> Bool {
   chars = name.char_list()
   first = chars.first() else return false
-  unicode.char_width(first) > 0 and chars.all(c => is_visible(c) or is_variation_selector(c))
+  if unicode.char_width(first) == 0 or looks_marked(name) { return false }
+  chars.all(c => is_visible(c) or is_variation_selector(c))
+}
+
+fn looks_marked(name: Str) -> Bool {
+  key = reading_key(name)
+  Change.all.any(change => {
+    mark = bulletin.mark(change)
+    not mark.is_empty() and key.starts_with(reading_key(mark))
+  })
 }
 
 fn is_visible(c: Char) -> Bool {

@@ -6,7 +6,7 @@ pub type PlaceProblem =
   | unknown_parent(Int)
   // Following the place's parents never reaches the top.
   | parent_cycle(Int)
-  // The name is empty, or has a space or an invisible character.
+  // The name is empty, has a space or an invisible character, or starts with a mark for a change.
   | bad_name(Int)
   // Not even the names of its regions tell this town apart from an earlier one.
   | same_name(Int)
@@ -31,6 +31,8 @@ pub type Problem =
   | unknown_report(Int)
   // The report with this id is for a region, or for a code that isn't in the atlas.
   | unknown_town(Int)
+  // The previous bulletin shows the town with this code, which isn't in the atlas.
+  | unknown_previous_town(Int)
   // The screen's width or height is less than 1.
   | empty_screen
   // The name of the town with this code doesn't fit on a line.
@@ -42,6 +44,7 @@ Problem is Shown {
       :conflicting_reports(id) => "two different reports have the id {id}"
       :unknown_report(id) => "there's no report {id} to correct"
       :unknown_town(id) => "report {id} isn't for a town in the atlas"
+      :unknown_previous_town(code) => "town {code} of the previous bulletin isn't in the atlas"
       :empty_screen => "the screen's width and height have to be at least 1"
       :too_narrow(code) => "the screen is too narrow for the name of town {code}"
     }

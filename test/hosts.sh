@@ -1,0 +1,37 @@
+#!/bin/sh
+# Builds the library and its C caller, and runs them. It starts in the package's folder.
+set -eu
+
+out=tmp/hosts
+stet build --lib c captions.stet -o $out
+cc -O2 -Wall -Wextra -Werror -iquote $out hosts/c/caption.c $out/libcaptions.a -pthread -o $out/caption
+
+# Memory errors and leaks fail the test too, on a machine that has valgrind.
+checked=
+if command -v valgrind > /dev/null; then checked="valgrind -q --leak-check=full --error-exitcode=9"; fi
+
+$checked $out/caption demo/places.txt 40 4 < demo/feed.txt > $out/demo.txt
+diff -u demo/expected.txt $out/demo.txt
+
+# refused MESSAGE FEED ARGUMENTS...
+refused() {
+  message=$1 feed=$2
+  shift 2
+  status=0
+  printf "$feed" | $out/caption "$@" > $out/stdout.txt 2> $out/stderr.txt || status=$?
+  if [ $status != 1 ] || [ -s $out/stdout.txt ] || ! grep -qF "$message" $out/stderr.txt; then
+    echo "expected \"$message\", but it exited with $status and said: $(cat $out/stderr.txt)"
+    exit 1
+  fi
+}
+
+refused "report 5 isn't for a town in the atlas" 'report 5 17 4\nair\n' demo/places.txt 40 4
+refused "there's no report 8 to correct" 'withdraw 8\nair\n' demo/places.txt 40 4
+refused "have to be at least 1" 'air\n' demo/places.txt 40 0
+refused "not an intensity: 5" 'report 1 17204 5\n' demo/places.txt 40 4
+
+printf '1 2 輪島市\n' > $out/orphan.txt
+refused "the parent of place 1 isn't in the list" '' $out/orphan.txt 40 4
+
+printf '1 - \227\326\223\207\n' > $out/shift_jis.txt
+refused "UTF-8" '' $out/shift_jis.txt 40 4
