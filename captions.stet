@@ -1,7 +1,7 @@
 // Condenses an earthquake's local shaking reports into television caption pages.
 
 import ./src/atlas { Atlas }
-import ./src/bulletin { Bulletin }
+import ./src/bulletin { Bulletin, Change }
 import ./src/changes { History }
 import ./src/condense
 import ./src/layout { Screen }
@@ -20,6 +20,20 @@ export fn compose(
   now = reporting.by_town(atlas.towns, reports, corrections)
   before = if previous is some(aired) { changes.shown_by(aired, atlas.towns) } else { now }
   layout.lay_out(condense.entries(atlas, History { before, now }, screen.width), screen)
+}
+
+// Returns the width that the atlas's longest town needs when it's marked. Check the screen against
+// it at start-up, since `compose` never finds a screen this wide too narrow.
+export fn safe_width(atlas: Atlas) -> Int {
+  var widest = 1
+  for area in atlas.areas {
+    if area.is_region() { continue }
+    for change in Change.all {
+      widest = max(widest, layout.width_needed(bulletin.mark(change) + area.label))
+    }
+  }
+
+  widest
 }
 
 // Returns a message for a log, in English.

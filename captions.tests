@@ -145,3 +145,10 @@ test "a previous bulletin with a town that the atlas lacks is refused" {
     previous,
   ) fails :unknown_previous_town(suzu)
 }
+
+test "the safe width is just enough for the longest town with a mark" {
+  rounds: List<List<Report>> = [[], at(:four, [fuchu_hiroshima])]
+  expect safe_width(sample_atlas()) == 24
+  expect drawn(last_bulletin(rounds, 24)) == ["震度４＿＿＋広島県府中市"]
+  expect last_bulletin(rounds, 23) fails :too_narrow(fuchu_hiroshima)
+}

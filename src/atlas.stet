@@ -12,6 +12,8 @@ pub data Area {
   towns: List<Int>,
 }
 
+pub fn Area.is_region(self) -> Bool { @towns.size > 1 }
+
 // A hierarchy of places that has been checked. Make it once, before there's an earthquake.
 pub type Atlas {
   // In reading order, so a region comes before its contents.

@@ -33,8 +33,7 @@ fn entries_at(
     }
 
     entry = entry_for(area, intensity, history)
-    is_region = area.towns.size > 1
-    if is_region and (intensity is none or layout.width_needed(entry.text) > screen_width) {
+    if area.is_region() and (intensity is none or layout.width_needed(entry.text) > screen_width) {
       continue
     }
 

@@ -28,6 +28,8 @@ refused() {
 refused "report 5 isn't for a town in the atlas" 'report 5 17 4\nair\n' demo/places.txt 40 4
 refused "there's no report 8 to correct" 'withdraw 8\nair\n' demo/places.txt 40 4
 refused "have to be at least 1" 'air\n' demo/places.txt 40 0
+refused "warning: some towns need 24 cells" 'report 1 6323 4\nair\n' demo/places.txt 21 4
+refused "too narrow for the name of town 6323" 'report 1 6323 4\nair\n' demo/places.txt 21 4
 refused "not an intensity: 5" 'report 1 17204 5\n' demo/places.txt 40 4
 
 printf '1 2 輪島市\n' > $out/orphan.txt

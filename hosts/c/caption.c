@@ -125,6 +125,10 @@ int main(int argc, char **argv) {
   captions_Screen screen = {.width = parse_number(argv[2]), .height = parse_number(argv[3])};
   captions_Atlas atlas = load_atlas(argv[1]);
 
+  // It's better to learn this now than during an earthquake.
+  long long safe_width = captions_safe_width(&atlas);
+  if (screen.width < safe_width) fprintf(stderr, "caption: warning: some towns need %lld cells\n", safe_width);
+
   captions_Report *reports = NULL;
   captions_Correction *corrections = NULL;
   size_t report_count = 0, correction_count = 0;
