@@ -1,0 +1,229 @@
+// Checks the rules in NOTES.md on random earthquakes. The model here is slow and plain, and uses
+// only the library's types.
+
+import random
+import ../captions
+import ../src/atlas { Atlas }
+import ../src/bulletin { Bulletin, Change, Entry }
+import ../src/hierarchy { Place }
+import ../src/layout { Screen }
+import ../src/reports { Correction, Intensity, Report }
+
+data Quake { places: List<Place>, reports: List<Report> = [], corrections: List<Correction> = [] }
+
+// Few names, some of which are others joined together, so that they often clash.
+const shared_names: List<Text> = ["北", "森", "北森", "森町", "ﾆｾｺ", "A町"]
+
+fn random_places(edit rng: random.Rng, may_share_names: Bool) -> List<Place> {
+  var places = List<Place>()
+  for code in 0..1 + rng.below(16) {
+    parent: Int? = if code == 0 or rng.below(6) == 0 { none } else { rng.below(code) }
+    own_name = "{"長".repeat(rng.below(6))}地{code}"
+    is_shared = may_share_names and rng.below(3) > 0
+    name = if is_shared { shared_names[rng.below(shared_names.size)] } else { own_name }
+    places.push(Place { code, parent, name })
+  }
+
+  rng.shuffle(edit places)
+  places
+}
+
+// Most reports agree, so that whole regions often do.
+fn Quake.add_news(edit self, edit rng: random.Rng) {
+  usual = Intensity.all[rng.below(9)]
+  for town in copy @towns() {
+    if rng.below(4) == 0 { continue }
+    intensity = if rng.below(5) == 0 { Intensity.all[rng.below(9)] } else { usual }
+    @reports.push(Report { id: @reports.size, town, intensity })
+  }
+
+  rng.shuffle(edit @reports)
+  for _ in 0..rng.below(@reports.size + 1) {
+    intensity: Intensity? = if rng.below(2) == 0 { none } else { usual }
+    @corrections.push(Correction { report: rng.below(@reports.size), intensity })
+  }
+
+  is_false_alarm = rng.below(8) == 0
+  if is_false_alarm {
+    @corrections.append(@reports.map(report => Correction { report: report.id, intensity: none }))
+  }
+}
+
+fn Quake.place(self, code: Int) -> Place {
+  @places.first_where(place => place.code == code) else panic("no place {code}")
+}
+
+// Innermost first.
+fn Quake.regions_around(self, code: Int) -> List<Int> {
+  parent = @place(code).parent else return []
+  var regions = @regions_around(parent)
+  regions.insert(0, parent)
+  regions
+}
+
+fn Quake.towns(self) -> List<Int> {
+  @places.map(place => place.code).filter(code => not @places.any(other => other.parent == code))
+}
+
+fn Quake.towns_in(self, code: Int) -> List<Int> {
+  @towns().filter(town => town == code or @regions_around(town).has(code)).sorted()
+}
+
+// From 1 for the weakest to 9 for the strongest, and 0 for no report.
+fn level(intensity: Intensity?) -> Int {
+  if intensity is some(known) { Int(known) + 1 } else { 0 }
+}
+
+fn Quake.level_of(self, town: Int) -> Int {
+  var strongest = 0
+  for report in @reports.filter(report => report.town == town) {
+    var reported = level(report.intensity)
+    for correction in @corrections {
+      if correction.report == report.id { reported = level(correction.intensity) }
+    }
+
+    strongest = max(strongest, reported)
+  }
+
+  strongest
+}
+
+fn change_between(before: Int, now: Int) -> Change {
+  if now == before { return :unchanged }
+  if before == 0 { return :added }
+  if now == 0 { return :withdrawn }
+  if now > before { :raised } else { :lowered }
+}
+
+// Returns the change and its mark.
+fn Quake.change_since(self, earlier: Quake, code: Int) -> (Change, Text) {
+  var changes = @towns_in(code).map(town => change_between(earlier.level_of(town), @level_of(town)))
+  changes.dedup()
+  match changes {
+    [:unchanged] | [:withdrawn] => (changes[0], "")
+    [:added] => (:added, "＋")
+    [:raised] => (:raised, "↑")
+    [:lowered] => (:lowered, "↓")
+    else => (:mixed, "＊")
+  }
+}
+
+fn cells(text: Str) -> Int {
+  text.char_list().sum(c => if c is ' '..='~' | 'ｦ'..='ﾟ' { 1 } else { 2 })
+}
+
+fn all_entries(bulletin: Bulletin) -> List<Entry> {
+  bulletin.pages.flat_map(page => page.lines.flat_map(line => line.entries))
+}
+
+const headings: List<Text> = [
+  "取り消し", "震度１＿", "震度２＿", "震度３＿", "震度４＿", "震度５弱", "震度５強", "震度６弱",
+  "震度６強", "震度７＿",
+]
+
+fn expect_good_layout(bulletin: Bulletin, screen: Screen) {
+  for number, page in bulletin.pages {
+    expect 1 <= page.lines.size <= screen.height
+    expect page.lines.size == screen.height or number == bulletin.pages.size - 1
+    for at, line in page.lines {
+      continues = at > 0 and page.lines[at - 1].intensity == line.intensity
+      margin = if continues { "＿＿＿＿" } else { headings[level(line.intensity)][..] }
+      names = line.entries.map(entry => entry.text).join("＿")
+      expect line.text.replace("\u{3000}", "＿") == "{margin}＿{names}"
+      expect cells(line.text) <= screen.width
+      expect line.entries.all(entry => entry.intensity == line.intensity)
+    }
+  }
+
+  lines = bulletin.pages.flat_map(page => page.lines)
+  for at in 1..lines.size {
+    (above, line) = (lines[at - 1], lines[at])
+    expect level(above.intensity) >= level(line.intensity)
+    had_room = cells(above.text) + 2 + cells(line.entries[0].text) <= screen.width
+    expect above.intensity != line.intensity or not had_room
+  }
+}
+
+fn expect_true_entries(entries: [Entry], quake: Quake, earlier: Quake) {
+  listed = quake.towns().filter(town => quake.level_of(town) > 0 or earlier.level_of(town) > 0)
+  expect entries.flat_map(entry => entry.towns).sorted() == listed.sorted()
+
+  for entry in entries {
+    expect entry.towns.sorted() == quake.towns_in(entry.place)
+    expect entry.towns.all(town => quake.level_of(town) == level(entry.intensity))
+    expect entry.intensity is not none or entry.towns == [entry.place]
+
+    (change, mark) = quake.change_since(earlier, entry.place)
+    expect entry.change == change
+    label = entry.text.strip_prefix(mark) else panic("{entry.text} lacks its mark")
+    expect label.ends_with(quake.place(entry.place).name)
+    expect_one_meaning(label, entry.place, quake)
+  }
+}
+
+fn Quake.address(self, code: Int) -> Text {
+  @regions_around(code).reversed().map(region => @place(region).name).join("") + @place(code).name
+}
+
+// A viewer could take a label for any place that has it as its name, alone or after its regions.
+fn expect_one_meaning(label: Str, code: Int, quake: Quake) {
+  fits = quake.places.filter(place => {
+    label == place.name
+      or label == quake.address(place.code)
+      or quake.regions_around(place.code)
+        .any(region => label == quake.place(region).name + place.name)
+  })
+
+  expect fits.any(place => place.code == code)
+
+  // A town's whole address is the most that can be said.
+  if label == quake.address(code) and quake.towns().has(code) { return }
+  expect fits.all(place => quake.towns_in(place.code) == quake.towns_in(code))
+}
+
+// With no shared names, a region is passed over only if it's too wide, or has just one child.
+fn expect_shortest(entries: [Entry], quake: Quake, earlier: Quake, screen: Screen) {
+  for entry in entries {
+    expect entry.text == quake.change_since(earlier, entry.place).1 + quake.place(entry.place).name
+    if entry.intensity is none { continue }
+    for region in quake.regions_around(entry.place) {
+      agrees = quake.towns_in(region).all(town => quake.level_of(town) == level(entry.intensity))
+      text = quake.change_since(earlier, region).1 + quake.place(region).name
+      has_one_child = quake.places.count(place => place.parent == region) == 1
+      expect not agrees or 10 + cells(text) > screen.width or has_one_child
+    }
+  }
+}
+
+test "a series of bulletins keeps every rule" (seed: u32, may_share_names: Bool) {
+  var rng = random.new(seed)
+  var quake = Quake { places: random_places(edit rng, may_share_names) }
+  atlas = Atlas.new(quake.places) catch problem {
+    expect problem is :same_name(town)
+      and quake.towns().any(other => other != town and quake.address(other) == quake.address(town))
+    return
+  }
+
+  screen = Screen {
+    width: captions.safe_width(atlas) + rng.below(4).pow(3),
+    height: 1 + rng.below(4),
+  }
+
+  var previous: Bulletin? = none
+  for _ in 0..3 {
+    var earlier = copy quake
+    quake.add_news(edit rng)
+    if previous is none { earlier = quake }
+
+    bulletin = captions.compose(atlas, quake.reports, quake.corrections, screen, previous)
+    expect captions.compose(atlas, quake.reports.reversed(), quake.corrections, screen, previous)
+      == bulletin
+    expect_good_layout(bulletin, screen)
+    expect_true_entries(all_entries(bulletin), quake, earlier)
+    if not may_share_names {
+      expect_shortest(all_entries(bulletin), quake, earlier, screen)
+    }
+
+    previous = bulletin
+  }
+}
