@@ -37,3 +37,5 @@ refused "the parent of place 1 isn't in the list" '' $out/orphan.txt 40 4
 
 printf '1 - \227\326\223\207\n' > $out/shift_jis.txt
 refused "UTF-8" '' $out/shift_jis.txt 40 4
+
+python3 -B test/nationwide.py $out/caption $out

@@ -1,0 +1,80 @@
+"""Runs the C caller on a whole country, and checks its pages by their text alone.
+
+    nationwide.py CALLER FOLDER [PREFECTURES]
+
+The 47 prefectures come to 1,880 towns and 4,700 stations, which is about what Japan has.
+"""
+import random
+import subprocess
+import sys
+import time
+import unicodedata
+
+caller, folder = sys.argv[1:3]
+prefecture_count = int(sys.argv[3]) if len(sys.argv) > 3 else 47
+WIDTH, HEIGHT = 40, 4
+SCALE = ["1", "2", "3", "4", "5-", "5+", "6-", "6+", "7"]
+HEADINGS = ["震度１", "震度２", "震度３", "震度４", "震度５弱", "震度５強", "震度６弱", "震度６強", "震度７"]
+rng = random.Random(1)
+places, feed = [], []
+towns_by_label = {}
+levels = {}
+
+
+def add_place(parent, name):
+    places.append(f"{len(places)} {parent} {name}\n")
+    return len(places) - 1
+
+
+for p in range(prefecture_count):
+    prefecture_name = f"第{p}県"
+    prefecture = add_place("-", prefecture_name)
+    for r in range(4):
+        region_name = f"{prefecture_name}{'東西南北'[r]}部"
+        region = add_place(prefecture, region_name)
+        for t in range(10):
+            # Every prefecture has an 朝日町.
+            is_shared = r == 0 and t == 0
+            name = "朝日町" if is_shared else f"{len(places)}町"
+            town = add_place(region, name)
+            for label in prefecture_name + name if is_shared else name, region_name, prefecture_name:
+                towns_by_label.setdefault(label, []).append(town)
+            for _ in range(2 + t % 2):
+                level = rng.randrange(9) if rng.random() < 0.05 else p % 9
+                levels[len(feed)] = (town, level)
+                feed.append(f"report {len(feed)} {town} {SCALE[level]}\n")
+
+feed.append("air\n")
+for report in rng.sample(sorted(levels), 200):
+    levels[report] = (levels[report][0], rng.randrange(9))
+    feed.append(f"correct {report} {SCALE[levels[report][1]]}\n")
+feed.append("air\n")
+
+with open(f"{folder}/nation.txt", "w", encoding="utf-8") as file:
+    file.writelines(places)
+start = time.monotonic()
+output = subprocess.run(
+    [caller, f"{folder}/nation.txt", str(WIDTH), str(HEIGHT)],
+    input="".join(feed), stdout=subprocess.PIPE, encoding="utf-8", check=True,
+).stdout
+seconds = time.monotonic() - start
+
+expected = {}
+for town, level in levels.values():
+    expected[town] = max(level, expected.get(town, 0))
+
+shown = []
+for page in output.split("[bulletin 2, ")[1:]:
+    lines = page.splitlines()[1:]
+    assert 1 <= len(lines) <= HEIGHT, page
+    level = None
+    for line in lines:
+        assert sum(1 if unicodedata.east_asian_width(c) in ("Na", "H") else 2 for c in line) <= WIDTH, line
+        if heading := line[:4].strip():
+            level = HEADINGS.index(heading)
+        for name in line[4:].split():
+            shown += [(town, level) for town in towns_by_label[name.lstrip("＋↑↓＊")]]
+
+assert sorted(shown) == sorted(expected.items()), "a town is missing, repeated or at the wrong intensity"
+assert all(a[1] >= b[1] for a, b in zip(shown, shown[1:])), "weaker shaking came first"
+print(f"{len(expected)} towns and {len(levels)} reports: two bulletins in {seconds * 1000:.0f} ms")
