@@ -42,8 +42,37 @@ table intensity_heading(intensity: Intensity) -> Str {
 // Returns the width of a line that has just this name.
 pub fn width_needed(text: Str) -> Int { margin_cells + gap_cells + cells(text) }
 
+// Whether a page is within the screen.
+pub spec fn fits(page: Page, screen: Screen) -> Bool {
+  1 <= page.lines.size <= screen.height
+    and every line in page.lines { cells_of(line.text) <= screen.width }
+}
+
+// Whether each line is a margin and some whole names, and each name is under its own intensity's
+// heading on this page.
+pub spec fn reads_correctly(page: Page) -> Bool {
+  every at, line in page.lines {
+    continues = at > 0 and page.lines[at - 1].intensity == line.intensity
+    is_written_out(line, if continues { blank_margin } else { heading(line.intensity) })
+  }
+}
+
+pub spec fn is_written_out(line: Line, margin: [u8]) -> Bool {
+  line.text.bytes == margin + line.entries.flat_map(entry => gap.bytes + entry.text.bytes)
+    and every entry in line.entries { entry.intensity == line.intensity }
+}
+
 // Fills each line and each page as far as it can, keeping the entries in their order.
 pub fn lay_out(entries: [Entry], screen: Screen) -> Bulletin fails Problem {
+  claim succeeds
+    == (screen.width >= 1
+      and screen.height >= 1
+      and every entry in entries { width_needed(entry.text) <= screen.width })
+  claim if succeeds { result.entries() == entries }
+  claim if succeeds {
+    every page in result.pages { fits(page, screen) and reads_correctly(page) }
+  }
+
   if screen.width < 1 or screen.height < 1 { fail :empty_screen }
   if entries.first_where(entry => width_needed(entry.text) > screen.width) is some(entry) {
     fail :too_narrow(entry.place)
@@ -51,6 +80,10 @@ pub fn lay_out(entries: [Entry], screen: Screen) -> Bulletin fails Problem {
 
   var pages = List<Page>(), done = 0
   while done < entries.size {
+    invariant 0 <= done <= entries.size
+      and pages.flat_map(page => page.entries()) == entries[..done]
+    invariant every page in pages { fits(page, screen) and reads_correctly(page) }
+
     (page, count) = fill_page(entries[done..], screen)
     pages.push(page)
     done += count
@@ -61,8 +94,20 @@ pub fn lay_out(entries: [Entry], screen: Screen) -> Bulletin fails Problem {
 
 // Returns a page of the first few entries, and how many it has.
 fn fill_page(entries: [Entry], screen: Screen) -> (Page, Size) {
+  proved require entries.size >= 1 and screen.height >= 1
+  proved require every entry in entries { width_needed(entry.text) <= screen.width }
+  claim 1 <= result.1 <= entries.size and result.0.entries() == entries[..result.1]
+  claim fits(result.0, screen) and reads_correctly(result.0)
+
   var lines = List<Line>(), done = 0
   while done < entries.size and lines.size < screen.height {
+    invariant lines.size <= done <= entries.size
+      and lines.size <= screen.height
+      and (lines.size == 0) == (done == 0)
+    invariant lines.flat_map(line => line.entries) == entries[..done]
+    invariant every line in lines { cells_of(line.text) <= screen.width }
+    invariant reads_correctly(Page { lines })
+
     // A viewer may tune in at any page, so the first line always has a heading.
     intensity = entries[done].intensity
     continues = lines.last() is some(above) and above.intensity == intensity
@@ -77,12 +122,25 @@ fn fill_page(entries: [Entry], screen: Screen) -> (Page, Size) {
 
 // Returns a line of the first few entries.
 fn fill_line(margin: Str, entries: [Entry], screen_width: Int) -> Line {
+  proved require cells_of(margin) == margin_cells
+  proved require entries.size >= 1 and width_needed(entries[0].text) <= screen_width
+  claim 1 <= result.entries.size <= entries.size
+    and result.entries == entries[..result.entries.size]
+  claim result.intensity == entries[0].intensity and is_written_out(result, margin)
+  claim cells_of(result.text) <= screen_width
+
   var line = Line { text: margin, intensity: entries[0].intensity, entries: [] }
   var used = margin_cells
-  for entry in entries {
+  for at, entry in entries {
+    invariant line.entries == entries[..at] and line.intensity == entries[0].intensity
+    invariant used == cells_of(line.text) and used <= screen_width
+    invariant is_written_out(line, margin)
+
     used += gap_cells + cells(entry.text)
     if entry.intensity != line.intensity or used > screen_width { break }
+    proof width.cells_add_up(line.text, gap)
     line.text.add(gap)
+    proof width.cells_add_up(line.text, entry.text)
     line.text.add(entry.text)
     line.entries.push(entry)
   }

@@ -37,3 +37,9 @@ table char_cells(code: Int) -> Int {
   0xe0100..=0xe01ef => 0  // Selectors for a form of a kanji, as in 葛城市
   else              => 2
 }
+
+pub proof fn cells_add_up(a: Str, b: Str) {
+  claim cells_of(a.bytes + b.bytes) == cells_of(a) + cells_of(b)
+
+  utf8_chars_join(a, b)
+}
