@@ -17,6 +17,32 @@ export fn compose(
   screen: Screen,
   previous: Bulletin?,
 ) -> Bulletin fails Problem {
+  // Stronger shaking always comes first.
+  claim if succeeds { bulletin.is_strongest_first(result.entries()) }
+
+  // A name stands for all its place's towns, and each of them reported the intensity that's shown.
+  claim if succeeds {
+    every entry in result.entries() {
+      condense.is_from_atlas(entry, atlas) and every town in entry.towns {
+        reporting.reported(town, entry.intensity, reports, corrections)
+      }
+    }
+  }
+
+  // No town that reported is left out.
+  claim if succeeds {
+    every report in reports {
+      if reporting.corrected(report, corrections) is not none {
+        condense.shows(result.entries(), report.town)
+      }
+    }
+  }
+
+  // Every page fits the screen, and no name is cut.
+  claim if succeeds {
+    every page in result.pages { layout.fits(page, screen) and layout.reads_correctly(page) }
+  }
+
   now = reporting.by_town(atlas.towns, reports, corrections)
   before = if previous is some(aired) { changes.shown_by(aired, atlas.towns) } else { now }
   layout.lay_out(condense.entries(atlas, History { before, now }, screen.width), screen)

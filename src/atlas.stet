@@ -20,6 +20,10 @@ pub type Atlas {
   pub readonly areas: List<Area>,
   pub readonly towns: Set<Int>,
 }
+  // Every town can be shown by itself.
+  claim every town in @towns {
+    any area in @areas { area.towns == [town] }
+  }
 
 // Makes an atlas from places in any order. Places with the same parent are shown in the order that
 // they have here. The list has to have every town, or a region could be named for towns that are
@@ -33,9 +37,13 @@ export fn Atlas.new(places: [Place]) -> Atlas fails PlaceProblem {
   glossary = Glossary.new(nodes)
   var areas = List<Area>(), towns = Set<Int>(), label_keys = Set<Text>()
   for node in nodes {
+    invariant every town in towns {
+      any area in areas { area.towns == [town] }
+    }
+
     label = label_for(node, glossary) else continue
     if not label_keys.add(names.reading_key(label)) { fail :same_name(node.code) }
-    if node.child_count == 0 { towns.add(node.code) }
+    if node.towns == [node.code] { towns.add(node.code) }
     areas.push(Area { code: node.code, label, towns: node.towns })
   }
 

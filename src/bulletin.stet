@@ -49,6 +49,19 @@ pub table mark(change: Change) -> Str {
   :withdrawn => ""  // Its heading says so.
 }
 
+// Orders the headings, from 0 for the withdrawn towns up to 9 for the strongest shaking.
+pub spec fn strength(intensity: Intensity?) -> Int {
+  if intensity is some(known) { Int(known) + 1 } else { 0 }
+}
+
+pub spec fn is_strongest_first(entries: [Entry]) -> Bool {
+  every later in 0..entries.size {
+    every earlier in 0..later {
+      strength(entries[earlier].intensity) >= strength(entries[later].intensity)
+    }
+  }
+}
+
 // All the names, in the order that a viewer reads them.
 pub spec fn Bulletin.entries(self) -> [Entry] { @pages.flat_map(page => page.entries()) }
 pub spec fn Page.entries(self) -> [Entry] { @lines.flat_map(line => line.entries) }

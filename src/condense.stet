@@ -1,17 +1,47 @@
 // Chooses the names to show, and their order.
 
 import ./atlas { Area, Atlas }
-import ./bulletin { Entry }
+import ./bulletin { Entry, is_strongest_first, strength }
 import ./changes { History }
 import ./layout
 import ./reports { Intensity }
+
+// Whether an entry has the name and all the towns of a place in the atlas.
+pub spec fn is_from_atlas(entry: Entry, atlas: Atlas) -> Bool {
+  any area in atlas.areas {
+    area.code == entry.place
+      and area.towns == entry.towns
+      and entry.text.bytes == bulletin.mark(entry.change).bytes + area.label.bytes
+  }
+}
+
+pub spec fn is_accurate(entry: Entry, history: History) -> Bool {
+  every town in entry.towns { history.now.get(town) == entry.intensity }
+}
+
+pub spec fn shows(entries: [Entry], town: Int) -> Bool {
+  any entry in entries { entry.towns.has(town) }
+}
 
 // Returns names for all the towns that have an intensity, strongest first, and then for those that
 // were withdrawn. Equals are in the atlas's order. The largest region whose towns all have the same
 // intensity stands for them, if its name fits on a line.
 pub fn entries(atlas: Atlas, history: History, screen_width: Int) -> List<Entry> {
+  claim is_strongest_first(result)
+  claim every entry in result { is_from_atlas(entry, atlas) and is_accurate(entry, history) }
+  claim every town in atlas.towns {
+    if history.now.has(town) { shows(result, town) }
+  }
+
   var chosen = List<Entry>()
-  for intensity in reverse Intensity.all {
+  for at, intensity in reverse Intensity.all {
+    invariant is_strongest_first(chosen)
+      and every entry in chosen { strength(entry.intensity) > at }
+    invariant every entry in chosen { is_from_atlas(entry, atlas) and is_accurate(entry, history) }
+    invariant every town in atlas.towns {
+      if strength(history.now.get(town)) > at { shows(chosen, town) }
+    }
+
     chosen.append(entries_at(intensity, atlas, history, screen_width))
   }
 
@@ -24,10 +54,29 @@ fn entries_at(
   history: History,
   screen_width: Int,
 ) -> List<Entry> {
+  claim every entry in result {
+    entry.intensity == intensity and is_from_atlas(entry, atlas) and is_accurate(entry, history)
+  }
+
+  claim every town in atlas.towns {
+    if history.is_listed_at(town, intensity) { shows(result, town) }
+  }
+
   var chosen = List<Entry>(), shown = Set<Int>()
 
   // A region comes before its contents, so it gets the first chance to stand for them.
-  for area in atlas.areas {
+  for at, area in atlas.areas {
+    invariant every entry in chosen {
+      entry.intensity == intensity and is_from_atlas(entry, atlas) and is_accurate(entry, history)
+    }
+
+    invariant every town in shown { shows(chosen, town) }
+    invariant every done in atlas.areas[..at] {
+      if done.towns.size == 1 and history.is_listed_at(done.towns[0], intensity) {
+        shown.has(done.towns[0])
+      }
+    }
+
     if not area.towns.all(town => history.is_listed_at(town, intensity) and not shown.has(town)) {
       continue
     }

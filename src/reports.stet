@@ -43,8 +43,8 @@ pub spec fn is_strongest_by_town(
   corrections: [Correction],
 ) -> Bool {
   is_never_understated = every report in reports {
-    if corrected(report, corrections) is some(reported) {
-      intensities.get(report.town) is some(kept) and Int(kept) >= Int(reported)
+    if corrected(report, corrections) is some(said) {
+      intensities.get(report.town) is some(kept) and Int(kept) >= Int(said)
     }
   }
 
@@ -55,6 +55,26 @@ pub spec fn is_strongest_by_town(
   }
 
   is_never_understated and is_never_invented
+}
+
+// Whether the strongest of a town's corrected reports has this intensity, or for none, whether the
+// town has no report left.
+pub spec fn reported(
+  town: Int,
+  intensity: Intensity?,
+  reports: [Report],
+  corrections: [Correction],
+) -> Bool {
+  has_none_stronger = every report in reports {
+    if report.town == town and corrected(report, corrections) is some(said) {
+      intensity is some(shown) and Int(shown) >= Int(said)
+    }
+  }
+
+  has_none_stronger
+    and (intensity is none or any report in reports {
+      report.town == town and corrected(report, corrections) == intensity
+    })
 }
 
 // Returns the intensity of each town that has a report left after the corrections.
