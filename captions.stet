@@ -1,5 +1,8 @@
 // Condenses an earthquake's local shaking reports into television caption pages.
 
+// A panic would abort the graphics program, so each index and sum has to be proved safe.
+must only panic explicitly
+
 import ./src/atlas { Atlas }
 import ./src/bulletin { Bulletin, Change }
 import ./src/changes { History }

@@ -33,7 +33,7 @@ pub fn History.is_listed_at(self, town: Int, intensity: Intensity?) -> Bool {
 
 // Returns what happened to all of some towns, or `mixed` if they differ.
 pub fn History.change_of(self, towns: [Int]) -> Change {
-  first = @change_of_town(towns[0])
+  first = @change_of_town(towns.first() else panic("every place has a town"))
   if towns.all(town => @change_of_town(town) == first) { first } else { :mixed }
 }
 

@@ -34,6 +34,10 @@ pub fn arrange(places: [Place]) -> List<Node> fails PlaceProblem {
   }
 
   while waiting.pop() is some((place, outer)) {
+    invariant every each in waiting {
+      every region in each.1 { region < nodes.size }
+    }
+
     inner = children.get(place.code) else panic("every place has a list of children")
     for child in reverse inner { waiting.push((child, outer + [nodes.size])) }
 

@@ -133,11 +133,12 @@ fn fill_line(margin: Str, entries: [Entry], screen_width: Int) -> Line {
   var used = margin_cells
   for at, entry in entries {
     invariant line.entries == entries[..at] and line.intensity == entries[0].intensity
-    invariant used == cells_of(line.text) and used <= screen_width
+    invariant used == cells_of(line.text) and 0 <= used <= screen_width
     invariant is_written_out(line, margin)
 
-    used += gap_cells + cells(entry.text)
-    if entry.intensity != line.intensity or used > screen_width { break }
+    needed = gap_cells + cells(entry.text)
+    if entry.intensity != line.intensity or needed > screen_width - used { break }
+    used += needed
     proof width.cells_add_up(line.text, gap)
     line.text.add(gap)
     proof width.cells_add_up(line.text, entry.text)
