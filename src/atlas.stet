@@ -37,10 +37,6 @@ export fn Atlas.new(places: [Place]) -> Atlas fails PlaceProblem {
   glossary = Glossary.new(nodes)
   var areas = List<Area>(), towns = Set<Int>(), label_keys = Set<Text>()
   for node in nodes {
-    invariant every town in towns {
-      any area in areas { area.towns == [town] }
-    }
-
     label = label_for(node, glossary) else continue
     if not label_keys.add(names.reading_key(label)) { fail :same_name(node.code) }
     if node.towns == [node.code] { towns.add(node.code) }

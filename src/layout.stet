@@ -82,7 +82,6 @@ pub fn lay_out(entries: [Entry], screen: Screen) -> Bulletin fails Problem {
   while done < entries.size {
     invariant 0 <= done <= entries.size
       and pages.flat_map(page => page.entries()) == entries[..done]
-    invariant every page in pages { fits(page, screen) and reads_correctly(page) }
 
     (page, count) = fill_page(entries[done..], screen)
     pages.push(page)

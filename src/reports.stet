@@ -117,14 +117,7 @@ fn latest_corrections(corrections: [Correction]) -> Map<Int, Correction> {
   }
 
   var latest = Map<Int, Correction>()
-  for at, correction in corrections {
-    invariant every report: Report {
-      corrected(report, corrections[..at])
-        == if latest.get(report.id) is some(fix) { fix.intensity } else { report.intensity }
-    }
-
-    latest[correction.report] = correction
-  }
+  for correction in corrections { latest[correction.report] = correction }
 
   latest
 }

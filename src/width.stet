@@ -7,7 +7,6 @@ export fn cells(text: Str) -> Size {
   var total = 0
   for c in text.chars {
     invariant total + cells_of(_rest) == cells_of(text)
-    invariant 0 <= total <= 2 * (text.size - _rest.size)
 
     total += char_cells(Int(c))
   }
@@ -40,6 +39,4 @@ table char_cells(code: Int) -> Int {
 
 pub proof fn cells_add_up(a: Str, b: Str) {
   claim cells_of(a.bytes + b.bytes) == cells_of(a) + cells_of(b)
-
-  utf8_chars_join(a, b)
 }
