@@ -17,3 +17,36 @@
 5. A place name is never cut across lines.
 6. Every line fits its width, with a full-width character as two cells, and every page its height.
 7. Whatever changed since the previous bulletin is marked, and nothing else is.
+
+## Other rules that a user would notice
+**Reports**
+- The scale is the Agency's, from 1 to 7, with lower and upper 5 and 6. There's no 0: withdraw such a report.
+- Reports are for towns. One for a region is refused.
+- A report that's sent twice counts once, but two different ones with the same id are refused.
+- A report's last correction wins, and can bring it back after a withdrawal.
+- A withdrawn report may be for an unknown town, so withdrawing is one way to leave it out.
+
+**Names**
+- A name that's shared anywhere in the atlas, even with a place that hasn't reported, gets the
+  outermost region that settles it in front, as in 広島県府中市, or all its regions if no one does.
+- Names count as shared if they differ only in character width, Unicode form, a variation selector,
+  or ヶ for ケ.
+- A town that even its whole address doesn't settle is shown by that address, and no other place is
+  shown that way. Two towns with the same whole address are refused.
+- A region isn't named if it has just one child, if no form of its name is unambiguous, or if its
+  name doesn't fit on a line. Its contents are shown instead.
+- A name is refused if it's empty, has a space or an invisible character, or starts with a mark.
+
+**Pages**
+- Places with the same intensity are in the order of the caller's hierarchy.
+- Each intensity starts a line, and a page's first line always has a heading.
+- The heading or margin takes 8 cells, the space before each name 2, and a mark 2.
+- ASCII and half-width katakana take one cell. Combining accents, combining voicing marks and
+  variation selectors take none. Everything else takes two, as ↑ and ① do in a Japanese font.
+- With nothing to show, a bulletin has no pages.
+
+**Changes**
+- A first bulletin has no marks. After a bulletin with no pages, everything is new.
+- Changes are judged town by town, so regrouping alone marks nothing.
+- A mark or a withdrawal lasts for one bulletin. Withdrawn towns are never shortened to a region.
+- A previous bulletin is refused if it gives an intensity to a town that the atlas lacks.

@@ -39,3 +39,9 @@ printf '1 - \227\326\223\207\n' > $out/shift_jis.txt
 refused "UTF-8" '' $out/shift_jis.txt 40 4
 
 python3 -B test/nationwide.py $out/caption $out
+
+# The example in README.md.
+sed -n '/^```c$/,/^```$/{/^```/!p;}' README.md > $out/example.c
+cc -Wall -Wextra -Werror -iquote $out $out/example.c $out/libcaptions.a -pthread -o $out/example
+$checked $out/example > $out/example.txt
+echo '震度７　　輪島市' | diff -u - $out/example.txt
