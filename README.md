@@ -91,7 +91,8 @@ Proved, for every bulletin that's returned:
   intensity's heading on the same page. The headings' wording is only tested.
 - Every line fits the width, and every page the height. NOTES.md says how cells are counted.
 
-It's also proved that no index or sum in the library's own code can panic.
+It's also proved that the library's own code can't panic, other than by running out of room or at
+three run-time checks that the tree of places was built correctly.
 
 Only tested, by examples and against a plain model on random earthquakes:
 - Names are unambiguous. That no two are the same is also checked whenever an atlas is made.
