@@ -165,15 +165,22 @@ fn Quake.address(self, code: Int) -> Text {
   @regions_around(code).reversed().map(region => @place(region).name).join("") + @place(code).name
 }
 
-// A viewer could take a label for any place that has it as its name, alone or after its regions.
-fn expect_one_meaning(label: Str, code: Int, quake: Quake) {
-  fits = quake.places.filter(place => {
-    label == place.name
-      or label == quake.address(place.code)
-      or quake.regions_around(place.code)
-        .any(region => label == quake.place(region).name + place.name)
-  })
+// A place's name alone, then after each of its regions from the outermost, and then after them all.
+fn Quake.forms_of(self, code: Int) -> List<Text> {
+  name = @place(code).name
+  var forms = @regions_around(code).reversed().map(region => @place(region).name + name)
+  forms.insert(0, name)
+  forms.push(@address(code))
+  forms
+}
 
+// A viewer could take a label for any place that has it as its name, alone or after its regions.
+fn Quake.meanings_of(self, label: Str) -> List<Place> {
+  @places.filter(place => @forms_of(place.code).any(form => form == label))
+}
+
+fn expect_one_meaning(label: Str, code: Int, quake: Quake) {
+  fits = quake.meanings_of(label)
   expect fits.any(place => place.code == code)
 
   // A town's whole address is the most that can be said.
@@ -193,6 +200,51 @@ fn expect_shortest(entries: [Entry], quake: Quake, earlier: Quake, screen: Scree
       expect not agrees or 10 + cells(text) > screen.width or has_one_child
     }
   }
+}
+
+fn Quake.children_of(self, parent: Int?) -> List<Int> {
+  @places.filter(place => place.parent == parent).map(place => place.code)
+}
+
+// Returns none for a region that's never named.
+fn Quake.label_of(self, code: Int) -> Text? {
+  child_count = @children_of(code).size
+  if child_count == 1 { return none }
+  for form in @forms_of(code) {
+    if @meanings_of(form).all(other => @towns_in(other.code) == @towns_in(code)) { return form }
+  }
+
+  if child_count == 0 { @address(code) } else { none }
+}
+
+data Name { place: Int, text: Text }
+
+// Returns the names that go under one level's heading for a place, or else for its contents.
+fn Quake.names_at(self, wanted: Int, code: Int, earlier: Quake, width: Int) -> List<Name> {
+  children = @children_of(code)
+  agrees = @towns_in(code).all(town => @level_of(town) == wanted)
+  if agrees and @label_of(code) is some(label) {
+    text = @change_since(earlier, code).1 + label
+    is_named = if children.is_empty() {
+      wanted > 0 or earlier.level_of(code) > 0
+    } else {
+      wanted > 0 and 10 + cells(text) <= width
+    }
+
+    if is_named { return [Name { place: code, text }] }
+  }
+
+  children.flat_map(child => @names_at(wanted, child, earlier, width))
+}
+
+// Returns all that a bulletin should name, in order.
+fn Quake.names(self, earlier: Quake, width: Int) -> List<Name> {
+  var names = List<Name>()
+  for wanted in reverse 0..10 {
+    for top in @children_of(none) { names.append(@names_at(wanted, top, earlier, width)) }
+  }
+
+  names
 }
 
 test "a series of bulletins keeps every rule" (seed: u32, may_share_names: Bool) {
@@ -220,6 +272,8 @@ test "a series of bulletins keeps every rule" (seed: u32, may_share_names: Bool)
       == bulletin
     expect_good_layout(bulletin, screen)
     expect_true_entries(all_entries(bulletin), quake, earlier)
+    expect all_entries(bulletin).map(entry => Name { place: entry.place, text: entry.text })
+      == quake.names(earlier, screen.width)
     if not may_share_names {
       expect_shortest(all_entries(bulletin), quake, earlier, screen)
     }
