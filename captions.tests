@@ -152,3 +152,16 @@ test "the safe width is just enough for the longest town with a mark" {
   expect drawn(last_bulletin(rounds, 24)) == ["震度４＿＿＋広島県府中市"]
   expect last_bulletin(rounds, 23) fails :too_narrow(fuchu_hiroshima)
 }
+
+test "a town that's too long for the screen does no harm while its region stands for it" {
+  expect captions(at(:three, [fuchu_tokyo, chofu]), 16) == ["震度３＿＿東京都"]
+  expect captions(at(:three, [fuchu_tokyo]), 16) fails :too_narrow(fuchu_tokyo)
+}
+
+test "regrouping for another screen marks nothing" {
+  reports = at(:two, [wajima, suzu, noto])
+  (wide, narrow) = (last_bulletin([reports], 24), last_bulletin([reports], 23))
+  expect drawn(wide) != drawn(narrow)
+  expect compose(sample_atlas(), reports, [], Screen { width: 23, height: 9 }, wide) == narrow
+  expect compose(sample_atlas(), reports, [], Screen { width: 24, height: 9 }, narrow) == wide
+}

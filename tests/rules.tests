@@ -7,6 +7,7 @@ import ../src/atlas { Atlas }
 import ../src/bulletin { Bulletin, Change, Entry }
 import ../src/hierarchy { Place }
 import ../src/layout { Screen }
+import ../src/problem { Problem }
 import ../src/reports { Correction, Intensity, Report }
 
 data Quake { places: List<Place>, reports: List<Report> = [], corrections: List<Correction> = [] }
@@ -247,6 +248,28 @@ fn Quake.names(self, earlier: Quake, width: Int) -> List<Name> {
   names
 }
 
+// The width of a line with the longest town and a mark.
+fn Quake.safe_width(self) -> Int {
+  labels = @towns().filter_map(town => @label_of(town))
+  12 + (labels.map(label => cells(label)).max() else panic("there's at least one town"))
+}
+
+// A third of them are below the safe width.
+fn random_screen(edit rng: random.Rng, safe_width: Int) -> Screen {
+  spare = if rng.below(3) == 0 { -1 - rng.below(8) } else { rng.below(4).pow(3) }
+  Screen { width: safe_width + spare, height: 1 + rng.below(4) }
+}
+
+// Returns each reason to refuse a bulletin.
+fn Quake.problems(self, earlier: Quake, screen: Screen) -> List<Problem> {
+  @names(earlier, screen.width)
+    .filter(name => 10 + cells(name.text) > screen.width)
+    .map(name => Problem.too_narrow(name.place))
+}
+
+// A bulletin that went on air, and what it was made from.
+data Aired { bulletin: Bulletin, quake: Quake }
+
 test "a series of bulletins keeps every rule" (seed: u32, may_share_names: Bool) {
   var rng = random.new(seed)
   var quake = Quake { places: random_places(edit rng, may_share_names) }
@@ -256,18 +279,22 @@ test "a series of bulletins keeps every rule" (seed: u32, may_share_names: Bool)
     return
   }
 
-  screen = Screen {
-    width: captions.safe_width(atlas) + rng.below(4).pow(3),
-    height: 1 + rng.below(4),
-  }
+  expect captions.safe_width(atlas) == quake.safe_width()
 
-  var previous: Bulletin? = none
-  for _ in 0..3 {
-    var earlier = copy quake
+  var aired: Aired? = none
+  for _ in 0..5 {
     quake.add_news(edit rng)
-    if previous is none { earlier = quake }
+    screen = random_screen(edit rng, quake.safe_width())
+    previous = aired?.bulletin
+    earlier = aired?.quake else quake
 
-    bulletin = captions.compose(atlas, quake.reports, quake.corrections, screen, previous)
+    problems = quake.problems(earlier, screen)
+    bulletin = captions.compose(atlas, quake.reports, quake.corrections, screen, previous) catch e {
+      expect problems.has(e)
+      continue
+    }
+
+    expect problems.is_empty()
     expect captions.compose(atlas, quake.reports.reversed(), quake.corrections, screen, previous)
       == bulletin
     expect_good_layout(bulletin, screen)
@@ -278,6 +305,6 @@ test "a series of bulletins keeps every rule" (seed: u32, may_share_names: Bool)
       expect_shortest(all_entries(bulletin), quake, earlier, screen)
     }
 
-    previous = bulletin
+    aired = Aired { bulletin, quake }
   }
 }
