@@ -55,6 +55,8 @@ test "names that only differ in how they're encoded count as shared" {
     ("葛城市", "葛\u{e0100}城市"),
     ("ば町", "は\u{3099}町"),
     ("鎌ケ谷", "鎌ヶ谷"),
+    ("ケ\u{3099}町", "ヶ\u{3099}町"),
+    ("平塚市", "平\u{fa10}市"),
   )
   expect labels(["甲県/{a}", "乙県/{b}"]) == ["甲県{a}", "乙県{b}"]
 }

@@ -37,7 +37,8 @@ pub fn reading_key(name: Str) -> Text {
     if not is_variation_selector(c) { plain.push_char(c) }
   }
 
-  unicode.nfkc(plain).replace("ヶ", "ケ")
+  // ヶ is replaced first, since normalizing joins a voicing mark to ケ but not to ヶ.
+  unicode.nfkc(plain.replace("ヶ", "ケ"))
 }
 
 // Which ground a text could refer to. A region with just one child is the same ground as that

@@ -12,14 +12,44 @@ import ../src/reports { Correction, Intensity, Report }
 
 data Quake { places: List<Place>, reports: List<Report> = [], corrections: List<Correction> = [] }
 
-// Few names, some of which are others joined together, so that they often clash.
-const shared_names: List<Text> = ["北", "森", "北森", "森町", "ﾆｾｺ", "A町"]
+// An atlas takes its shared names from one of these. They often clash, since some are others joined
+// together, and some differ only in their form.
+const name_pools: List<List<Text>> = [
+  ["北", "森", "北森", "森町", "ﾆｾｺ", "A町"],
+  ["北", "ニセコ", "ﾆｾｺ", "北ﾆｾｺ", "A町", "Ａ町"],
+  ["北", "葛城", "葛\u{e0100}城", "塚", "\u{fa10}", "塚\u{fe00}"],
+  ["ハ", "バ", "ハ\u{3099}", "ﾊﾞ", "e", "\u{e9}", "e\u{301}"],
+  ["関ケ原", "関ヶ原", "関ｹ原", "ゲ", "ケ\u{3099}", "ヶ\u{3099}"],
+]
+
+// What a viewer reads each of the pools' odd forms as. They're replaced in this order.
+const readings: List<(Text, Text)> = [
+  ("\u{e0100}", ""),
+  ("\u{fe00}", ""),
+  ("\u{fa10}", "塚"),
+  ("ﾆｾｺ", "ニセコ"),
+  ("Ａ", "A"),
+  ("ハ\u{3099}", "バ"),
+  ("ﾊﾞ", "バ"),
+  ("e\u{301}", "\u{e9}"),
+  ("ヶ", "ケ"),
+  ("ｹ", "ケ"),
+  ("ケ\u{3099}", "ゲ"),
+]
+
+fn reading(text: Str) -> Text {
+  var plain: Text = text
+  for (form, usual) in readings { plain = plain.replace(form, usual) }
+  plain
+}
 
 fn random_places(edit rng: random.Rng, may_share_names: Bool) -> List<Place> {
+  shared_names = name_pools[rng.below(name_pools.size)]
   var places = List<Place>()
   for code in 0..1 + rng.below(16) {
     parent: Int? = if code == 0 or rng.below(6) == 0 { none } else { rng.below(code) }
-    own_name = "{"長".repeat(rng.below(6))}地{code}"
+    padding = ["長", "長", "葛\u{e0100}", "ハ\u{3099}"][rng.below(4)]
+    own_name = "{padding.repeat(rng.below(6))}地{code}"
     is_shared = may_share_names and rng.below(3) > 0
     name = if is_shared { shared_names[rng.below(shared_names.size)] } else { own_name }
     places.push(Place { code, parent, name })
@@ -110,7 +140,11 @@ fn Quake.change_since(self, earlier: Quake, code: Int) -> (Change, Text) {
 }
 
 fn cells(text: Str) -> Int {
-  text.char_list().sum(c => if c is ' '..='~' | 'ｦ'..='ﾟ' { 1 } else { 2 })
+  text.char_list().sum(c => match c {
+    '\u{301}' | '\u{3099}' | '\u{fe00}' | '\u{e0100}' => 0
+    ' '..='~' | 'ｦ'..='ﾟ' => 1
+    else => 2
+  })
 }
 
 fn all_entries(bulletin: Bulletin) -> List<Entry> {
@@ -177,7 +211,8 @@ fn Quake.forms_of(self, code: Int) -> List<Text> {
 
 // A viewer could take a label for any place that has it as its name, alone or after its regions.
 fn Quake.meanings_of(self, label: Str) -> List<Place> {
-  @places.filter(place => @forms_of(place.code).any(form => form == label))
+  wanted = reading(label)
+  @places.filter(place => @forms_of(place.code).any(form => reading(form) == wanted))
 }
 
 fn expect_one_meaning(label: Str, code: Int, quake: Quake) {
@@ -275,7 +310,9 @@ test "a series of bulletins keeps every rule" (seed: u32, may_share_names: Bool)
   var quake = Quake { places: random_places(edit rng, may_share_names) }
   atlas = Atlas.new(quake.places) catch problem {
     expect problem is :same_name(town)
-      and quake.towns().any(other => other != town and quake.address(other) == quake.address(town))
+      and quake.towns().any(
+        other => other != town and reading(quake.address(other)) == reading(quake.address(town))
+      )
     return
   }
 
