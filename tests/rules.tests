@@ -68,15 +68,38 @@ fn Quake.add_news(edit self, edit rng: random.Rng) {
     @reports.push(Report { id: @reports.size, town, intensity })
   }
 
+  // The feed sends some again, even after they've been corrected.
+  for report in copy @reports {
+    if rng.below(8) == 0 { @reports.push(report) }
+  }
+
   rng.shuffle(edit @reports)
   for _ in 0..rng.below(@reports.size + 1) {
     intensity: Intensity? = if rng.below(2) == 0 { none } else { usual }
-    @corrections.push(Correction { report: rng.below(@reports.size), intensity })
+    @corrections.push(Correction { report: @reports[rng.below(@reports.size)].id, intensity })
   }
 
   is_false_alarm = rng.below(8) == 0
   if is_false_alarm {
     @corrections.append(@reports.map(report => Correction { report: report.id, intensity: none }))
+  }
+}
+
+// Adds a report or a correction that's likely to be refused.
+fn Quake.add_mistake(edit self, edit rng: random.Rng) {
+  id = rng.below(@reports.size + 4) - 3
+  town = rng.below(@places.size + 1)
+  intensity = Intensity.all[rng.below(9)]
+  match rng.below(4) {
+    0 => @corrections.push(Correction { report: id, intensity })
+    1 => @reports.push(Report { id, town, intensity })
+    2 => if @reports.first() is some(sent) { @reports.push(Report { ..sent, intensity }) }
+    else => {
+      @reports.push(Report { id: -9, town, intensity })
+      if rng.below(2) == 0 {
+        @corrections.push(Correction { report: -9, intensity: none })
+      }
+    }
   }
 }
 
@@ -105,18 +128,18 @@ fn level(intensity: Intensity?) -> Int {
   if intensity is some(known) { Int(known) + 1 } else { 0 }
 }
 
-fn Quake.level_of(self, town: Int) -> Int {
-  var strongest = 0
-  for report in @reports.filter(report => report.town == town) {
-    var reported = level(report.intensity)
-    for correction in @corrections {
-      if correction.report == report.id { reported = level(correction.intensity) }
-    }
-
-    strongest = max(strongest, reported)
+fn Quake.corrected_level(self, report: Report) -> Int {
+  var reported = level(report.intensity)
+  for correction in @corrections {
+    if correction.report == report.id { reported = level(correction.intensity) }
   }
 
-  strongest
+  reported
+}
+
+fn Quake.level_of(self, town: Int) -> Int {
+  own = @reports.filter(report => report.town == town)
+  own.map(report => @corrected_level(report)).max() else 0
 }
 
 fn change_between(before: Int, now: Int) -> Change {
@@ -297,22 +320,64 @@ fn random_screen(edit rng: random.Rng, safe_width: Int) -> Screen {
 
 // Returns each reason to refuse a bulletin.
 fn Quake.problems(self, earlier: Quake, screen: Screen) -> List<Problem> {
-  @names(earlier, screen.width)
-    .filter(name => 10 + cells(name.text) > screen.width)
-    .map(name => Problem.too_narrow(name.place))
+  var problems = List<Problem>()
+  towns = @towns()
+  for report in @reports {
+    if @reports.any(other => other.id == report.id and other != report) {
+      problems.push(:conflicting_reports(report.id))
+    }
+
+    if @corrected_level(report) > 0 and not towns.has(report.town) {
+      problems.push(:unknown_town(report.id))
+    }
+  }
+
+  for correction in @corrections {
+    if @reports.all(report => report.id != correction.report) {
+      problems.push(:unknown_report(correction.report))
+    }
+  }
+
+  for name in @names(earlier, screen.width) {
+    if 10 + cells(name.text) > screen.width { problems.push(:too_narrow(name.place)) }
+  }
+
+  problems
 }
 
 // A bulletin that went on air, and what it was made from.
 data Aired { bulletin: Bulletin, quake: Quake }
 
+// Checks one call against the model. Returns none if it was rightly refused.
+fn checked_bulletin(atlas: Atlas, quake: Quake, screen: Screen, aired: Aired?) -> Bulletin? {
+  previous = aired?.bulletin
+  earlier = aired?.quake else quake
+  problems = quake.problems(earlier, screen)
+  bulletin = captions.compose(atlas, quake.reports, quake.corrections, screen, previous) catch e {
+    expect problems.has(e)
+    return none
+  }
+
+  expect problems.is_empty()
+  expect captions.compose(atlas, quake.reports.reversed(), quake.corrections, screen, previous)
+    == bulletin
+  expect_good_layout(bulletin, screen)
+
+  entries = all_entries(bulletin)
+  expect_true_entries(entries, quake, earlier)
+  expect entries.map(entry => Name { place: entry.place, text: entry.text })
+    == quake.names(earlier, screen.width)
+  bulletin
+}
+
 test "a series of bulletins keeps every rule" (seed: u32, may_share_names: Bool) {
   var rng = random.new(seed)
   var quake = Quake { places: random_places(edit rng, may_share_names) }
   atlas = Atlas.new(quake.places) catch problem {
-    expect problem is :same_name(town)
-      and quake.towns().any(
-        other => other != town and reading(quake.address(other)) == reading(quake.address(town))
-      )
+    expect problem is :same_name(town) and quake.towns().any(other => {
+      other != town and reading(quake.address(other)) == reading(quake.address(town))
+    })
+
     return
   }
 
@@ -322,24 +387,14 @@ test "a series of bulletins keeps every rule" (seed: u32, may_share_names: Bool)
   for _ in 0..5 {
     quake.add_news(edit rng)
     screen = random_screen(edit rng, quake.safe_width())
-    previous = aired?.bulletin
-    earlier = aired?.quake else quake
 
-    problems = quake.problems(earlier, screen)
-    bulletin = captions.compose(atlas, quake.reports, quake.corrections, screen, previous) catch e {
-      expect problems.has(e)
-      continue
-    }
+    var garbled = copy quake
+    garbled.add_mistake(edit rng)
+    _ = checked_bulletin(atlas, garbled, screen, aired)
 
-    expect problems.is_empty()
-    expect captions.compose(atlas, quake.reports.reversed(), quake.corrections, screen, previous)
-      == bulletin
-    expect_good_layout(bulletin, screen)
-    expect_true_entries(all_entries(bulletin), quake, earlier)
-    expect all_entries(bulletin).map(entry => Name { place: entry.place, text: entry.text })
-      == quake.names(earlier, screen.width)
+    bulletin = checked_bulletin(atlas, quake, screen, aired) else continue
     if not may_share_names {
-      expect_shortest(all_entries(bulletin), quake, earlier, screen)
+      expect_shortest(all_entries(bulletin), quake, aired?.quake else quake, screen)
     }
 
     aired = Aired { bulletin, quake }
