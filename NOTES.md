@@ -32,7 +32,7 @@
 - Names count as shared if they differ only in character width, Unicode form, a variation selector,
   or ヶ for ケ.
 - A town that even its whole address doesn't settle is shown by that address, and no other place is
-  shown that way. Two towns with the same whole address are refused.
+  shown that way. Two towns that would both be shown by the same address are refused.
 - A region isn't named if it has just one child, if no form of its name is unambiguous, or if its
   name doesn't fit on a line. Its contents are shown instead.
 - A name is refused if it's empty, has a space or an invisible character, or starts with a mark.
@@ -50,3 +50,4 @@
 - Changes are judged town by town, so regrouping alone marks nothing.
 - A mark or a withdrawal lasts for one bulletin. Withdrawn towns are never shortened to a region.
 - A previous bulletin is refused if it gives an intensity to a town that the atlas lacks.
+  Otherwise it may be from any screen or atlas. If it has a town twice, the stronger counts.

@@ -165,3 +165,16 @@ test "regrouping for another screen marks nothing" {
   expect compose(sample_atlas(), reports, [], Screen { width: 23, height: 9 }, wide) == narrow
   expect compose(sample_atlas(), reports, [], Screen { width: 24, height: 9 }, narrow) == wide
 }
+
+test "a town that the atlas lacks does no harm if the previous bulletin withdrew it" {
+  previous = last_bulletin([at(:four, [suzu]), []])
+  expect compose(Atlas.new([]), [], [], Screen { width: 40, height: 2 }, previous).pages.is_empty()
+}
+
+test "a town that a previous bulletin has twice is compared with the stronger" {
+  (weak, strong) = (last_bulletin([at(:one, [suzu])]), last_bulletin([at(:four, [suzu])]))
+  previous = Bulletin { pages: each(weak.pages + strong.pages, strong.pages + weak.pages) }
+  screen = Screen { width: 40, height: 2 }
+  expect drawn(compose(sample_atlas(), at(:two, [suzu]), [], screen, previous))
+    == ["震度２＿＿↓珠洲市"]
+}

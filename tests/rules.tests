@@ -103,6 +103,29 @@ fn Quake.add_mistake(edit self, edit rng: random.Rng) {
   }
 }
 
+// Moves, renames, removes or splits a town, as a caller might who loads a newer list of places.
+fn Quake.revise_places(edit self, edit rng: random.Rng) {
+  towns = @towns()
+  town = copy @place(towns[rng.below(towns.size)])
+  new_code = 1 + (@places.map(place => place.code).max() else 0)
+  @places.retain(place => place != town)
+  match rng.below(4) {
+    0 if not @places.is_empty() => {}
+    1 => @places.push(Place { ..town, parent: @places.first()?.code })
+    2 => @places.push(Place { ..town, name: "新{town.name}" })
+    else =>
+      @places.extend([town, Place { code: new_code, parent: town.code, name: "地{new_code}" }])
+  }
+
+  rng.shuffle(edit @places)
+
+  // The caller withdraws the reports for whatever is no longer a town.
+  left = @towns()
+  for report in @reports.filter(report => not left.has(report.town)) {
+    @corrections.push(Correction { report: report.id, intensity: none })
+  }
+}
+
 fn Quake.place(self, code: Int) -> Place {
   @places.first_where(place => place.code == code) else panic("no place {code}")
 }
@@ -338,6 +361,12 @@ fn Quake.problems(self, earlier: Quake, screen: Screen) -> List<Problem> {
     }
   }
 
+  for town in earlier.towns() {
+    if earlier.level_of(town) > 0 and not towns.has(town) {
+      problems.push(:unknown_previous_town(town))
+    }
+  }
+
   for name in @names(earlier, screen.width) {
     if 10 + cells(name.text) > screen.width { problems.push(:too_narrow(name.place)) }
   }
@@ -370,19 +399,26 @@ fn checked_bulletin(atlas: Atlas, quake: Quake, screen: Screen, aired: Aired?) -
   bulletin
 }
 
+// Returns none if the places were rightly refused.
+fn checked_atlas(quake: Quake) -> Atlas? {
+  labels = quake.places.filter_map(place => quake.label_of(place.code)).map(label => reading(label))
+  atlas = Atlas.new(quake.places) catch problem {
+    :same_name(town) = problem else panic("good places were refused: {problem}")
+    address = reading(quake.address(town))
+    expect quake.towns().any(other => other != town and reading(quake.address(other)) == address)
+    expect labels.count(label => label == address) > 1
+    return none
+  }
+
+  expect Set.of(labels).size == labels.size
+  expect captions.safe_width(atlas) == quake.safe_width()
+  atlas
+}
+
 test "a series of bulletins keeps every rule" (seed: u32, may_share_names: Bool) {
   var rng = random.new(seed)
   var quake = Quake { places: random_places(edit rng, may_share_names) }
-  atlas = Atlas.new(quake.places) catch problem {
-    expect problem is :same_name(town) and quake.towns().any(other => {
-      other != town and reading(quake.address(other)) == reading(quake.address(town))
-    })
-
-    return
-  }
-
-  expect captions.safe_width(atlas) == quake.safe_width()
-
+  atlas = checked_atlas(quake) else return
   var aired: Aired? = none
   for _ in 0..5 {
     quake.add_news(edit rng)
@@ -397,6 +433,24 @@ test "a series of bulletins keeps every rule" (seed: u32, may_share_names: Bool)
       expect_shortest(all_entries(bulletin), quake, aired?.quake else quake, screen)
     }
 
+    aired = Aired { bulletin, quake }
+  }
+}
+
+test "a bulletin can follow one from another atlas" (seed: u32, may_share_names: Bool) {
+  var rng = random.new(seed)
+  var quake = Quake { places: random_places(edit rng, may_share_names) }
+  var aired: Aired? = none
+  for _ in 0..5 {
+    quake.add_news(edit rng)
+    quake.revise_places(edit rng)
+    atlas = checked_atlas(quake) else continue
+    screen = random_screen(edit rng, quake.safe_width())
+
+    // If the previous bulletin is refused, the caller starts again without it.
+    bulletin = checked_bulletin(atlas, quake, screen, aired)
+      else checked_bulletin(atlas, quake, screen, none)
+      else continue
     aired = Aired { bulletin, quake }
   }
 }
