@@ -77,6 +77,12 @@ test "a name that wouldn't read as one name is refused" {
     "森\u{200b}町",
     "\u{3099}森",
     "\u{3164}",
+    "\u{2800}",
+    "森\u{2800}町",
+    "森\u{13441}町",
+    "森\u{13442}町",
+    "森\u{16fe4}町",
+    "森\u{1d159}町",
   )
   expect labels(["甲県/{name}"]) fails :bad_name(1)
 }

@@ -24,8 +24,12 @@ fn looks_marked(name: Str) -> Bool {
 
 fn is_visible(c: Char) -> Bool {
   is_drawn = unicode.is_printable(c) or unicode.category(c) is :private_use
-  is_drawn and not c.is_space() and not unicode.is_default_ignorable(c)
+  is_drawn and not c.is_space() and not unicode.is_default_ignorable(c) and not is_blank(c)
 }
+
+// Unicode counts these as letters, marks or symbols, but they're drawn as nothing: the empty
+// Braille pattern, two hieroglyphic blanks, the Khitan filler and the null notehead.
+fn is_blank(c: Char) -> Bool { Int(c) is 0x2800 | 0x13441 | 0x13442 | 0x16fe4 | 0x1d159 }
 
 fn is_variation_selector(c: Char) -> Bool { Int(c) is 0xfe00..=0xfe0f | 0xe0100..=0xe01ef }
 
