@@ -77,12 +77,55 @@ pub spec fn reported(
     })
 }
 
+// Whether two different reports have this id.
+pub spec fn is_conflicting(id: Int, reports: [Report]) -> Bool {
+  any one in reports {
+    any other in reports { one.id == id and other.id == id and one != other }
+  }
+}
+
+// Whether a correction names this id, and no report has it.
+pub spec fn is_missing(id: Int, reports: [Report], corrections: [Correction]) -> Bool {
+  (any correction in corrections { correction.report == id })
+    and every report in reports { report.id != id }
+}
+
+// Whether a report with this id is for none of the towns, and hasn't been withdrawn.
+pub spec fn is_misplaced(
+  id: Int,
+  towns: Set<Int>,
+  reports: [Report],
+  corrections: [Correction],
+) -> Bool {
+  any report in reports {
+    report.id == id and corrected(report, corrections) is not none and not towns.has(report.town)
+  }
+}
+
+pub spec fn are_sound(towns: Set<Int>, reports: [Report], corrections: [Correction]) -> Bool {
+  every id: Int {
+    not is_conflicting(id, reports)
+      and not is_missing(id, reports, corrections)
+      and not is_misplaced(id, towns, reports, corrections)
+  }
+}
+
 // Returns the intensity of each town that has a report left after the corrections.
 pub fn by_town(towns: Set<Int>, reports: [Report], corrections: [Correction]) -> Map<Int, Intensity>
     fails Problem {
   claim if succeeds { is_strongest_by_town(result, reports, corrections) }
   claim if succeeds {
     every town, _ in result { towns.has(town) }
+  }
+
+  claim if succeeds { are_sound(towns, reports, corrections) }
+  claim if fails problem {
+    match problem {
+      :conflicting_reports(id) => is_conflicting(id, reports)
+      :unknown_report(id) => is_missing(id, reports, corrections)
+      :unknown_town(id) => is_misplaced(id, towns, reports, corrections)
+      else => false
+    }
   }
 
   check_ids(reports, corrections)
@@ -100,8 +143,25 @@ pub fn by_town(towns: Set<Int>, reports: [Report], corrections: [Correction]) ->
 
 // A feed may send the same report twice. But if the two differ, nothing says which one is right.
 fn check_ids(reports: [Report], corrections: [Correction]) fails Problem {
+  claim if succeeds {
+    every id: Int {
+      not is_conflicting(id, reports) and not is_missing(id, reports, corrections)
+    }
+  }
+
+  claim if fails problem {
+    match problem {
+      :conflicting_reports(id) => is_conflicting(id, reports)
+      :unknown_report(id) => is_missing(id, reports, corrections)
+      else => false
+    }
+  }
+
   var by_id = Map<Int, Report>()
-  for report in reports {
+  for at, report in reports {
+    invariant every done in reports[..at] { by_id.get(done.id) == done }
+    invariant every id, kept in by_id { kept.id == id and reports.has(kept) }
+
     if by_id.get_or_insert(report.id, report) != report { fail :conflicting_reports(report.id) }
   }
 
