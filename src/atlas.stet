@@ -12,7 +12,7 @@ pub data Area {
   towns: List<Int>,
 }
 
-pub fn Area.is_region(self) -> Bool { @towns.size > 1 }
+pub fn Area.is_region(self) -> Bool { @towns != [@code] }
 
 // A hierarchy of places that has been checked. Make it once, before there's an earthquake.
 pub type Atlas {
@@ -22,13 +22,55 @@ pub type Atlas {
 }
   // Every town can be shown by itself.
   claim every town in @towns {
-    any area in @areas { area.towns == [town] }
+    any area in @areas { area.code == town and area.towns == [town] }
   }
+  claim every area in @areas { are_some_of(area.towns, @towns) }
+
+// Whether a list has one or more of the towns, and none twice.
+pub spec fn are_some_of(codes: [Int], towns: Set<Int>) -> Bool {
+  codes.size >= 1 and every code in codes { towns.has(code) and codes.count_of(code) == 1 }
+}
+
+// Whether a label is a place's whole name, after the names of none, one or all of its regions.
+pub spec fn is_label_of(label: [u8], code: Int, places: [Place]) -> Bool {
+  opaque
+
+  any place in places {
+    place.code == code and any outer_names: List<Text> {
+      hierarchy.are_outer_names(outer_names, code, places)
+        and names.is_form_of(label, place.name, outer_names)
+    }
+  }
+}
+
+pub spec fn is_from_places(area: Area, places: [Place]) -> Bool {
+  hierarchy.are_towns_of(area.towns, area.code, places)
+    and is_label_of(area.label, area.code, places)
+}
 
 // Makes an atlas from places in any order. Places with the same parent are shown in the order that
 // they have here. The list has to have every town, or a region could be named for towns that are
 // missing from it.
 export fn Atlas.new(places: [Place]) -> Atlas fails PlaceProblem {
+  // No town is lost, and nothing else is taken for one.
+  claim if succeeds {
+    every code: Int { result.towns.has(code) == hierarchy.is_town(code, places) }
+  }
+
+  // Each area has its place's whole name, and exactly the towns that the list puts inside it.
+  claim if succeeds {
+    every area in result.areas { is_from_places(area, places) }
+  }
+
+  // Names aside, a list is refused exactly when it isn't a tree.
+  claim if succeeds {
+    every problem: PlaceProblem { not hierarchy.has_fault(places, problem) }
+  }
+
+  claim if fails problem {
+    (problem is :bad_name(_) | :same_name(_)) or hierarchy.has_fault(places, problem)
+  }
+
   if places.first_where(place => not names.is_valid_name(place.name)) is some(place) {
     fail :bad_name(place.code)
   }
@@ -36,11 +78,28 @@ export fn Atlas.new(places: [Place]) -> Atlas fails PlaceProblem {
   nodes = hierarchy.arrange(places)
   glossary = Glossary.new(nodes)
   var areas = List<Area>(), towns = Set<Int>(), label_keys = Set<Text>()
-  for node in nodes {
+  for at, node in nodes {
+    invariant every area in areas { area.towns.size >= 1 and is_from_places(area, places) }
+    invariant every town in towns {
+      hierarchy.is_town(town, places)
+        and any area in areas { area.code == town and area.towns == [town] }
+    }
+
+    invariant every done in nodes[..at] {
+      if hierarchy.is_town(done.code, places) { towns.has(done.code) }
+    }
+
     label = label_for(node, glossary) else continue
     if not label_keys.add(names.reading_key(label)) { fail :same_name(node.code) }
+    prove is_label_of(label, node.code, places)
+    prove if node.towns == [node.code] { node.towns.count_of(node.code) == 1 }
     if node.towns == [node.code] { towns.add(node.code) }
     areas.push(Area { code: node.code, label, towns: node.towns })
+  }
+
+  prove every code: Int { towns.has(code) == hierarchy.is_town(code, places) }
+  prove every area in areas {
+    every town in area.towns { area.towns.count_of(town) >= 1 }
   }
 
   Atlas { areas, towns }

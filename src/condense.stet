@@ -72,8 +72,8 @@ fn entries_at(
 
     invariant every town in shown { shows(chosen, town) }
     invariant every done in atlas.areas[..at] {
-      if done.towns.size == 1 and history.is_listed_at(done.towns[0], intensity) {
-        shown.has(done.towns[0])
+      if done.towns == [done.code] and history.is_listed_at(done.code, intensity) {
+        shown.has(done.code)
       }
     }
 

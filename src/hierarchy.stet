@@ -61,6 +61,23 @@ pub spec fn are_towns_of(towns: [Int], code: Int, places: [Place]) -> Bool {
   }
 }
 
+// Whether these are the names of all the regions around a place, outermost first.
+pub spec fn are_outer_names(names: [Text], code: Int, places: [Place]) -> Bool {
+  opaque
+
+  ancestor(code, names.size + 1, places) is none and every at, name in names {
+    any region in places {
+      ancestor(code, names.size - at, places) == region.code and region.name == name
+    }
+  }
+}
+
+// Whether a node has the names that the list gives to its place and to the regions around it.
+pub spec fn has_listed_names(node: Node, places: [Place]) -> Bool {
+  (any place in places { place.code == node.code and place.name == node.name })
+    and are_outer_names(node.outer_names, node.code, places)
+}
+
 // Whether a list isn't a tree, for this reason.
 pub spec fn has_fault(places: [Place], problem: PlaceProblem) -> Bool {
   match problem {
@@ -97,6 +114,10 @@ pub fn arrange(places: [Place]) -> List<Node> fails PlaceProblem {
         and node.towns.size >= 1
         and if is_town(node.code, places) { node.child_count == 0 and node.towns == [node.code] }
     }
+  }
+
+  claim if succeeds {
+    every node in result { has_listed_names(node, places) }
   }
 
   children = children_by_parent(places)

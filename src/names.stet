@@ -69,8 +69,17 @@ pub fn Glossary.new(nodes: [Node]) -> Glossary {
   Glossary { meanings }
 }
 
+// Whether a text is a whole name, after the whole names of none, one or all of its regions.
+pub spec fn is_form_of(text: [u8], name: [u8], outer_names: [Text]) -> Bool {
+  text == name
+    or (any outer_name in outer_names { text == outer_name.bytes + name })
+    or text == outer_names.flat_map(outer_name => outer_name.bytes) + name
+}
+
 // Returns the first way of writing a place that couldn't be a way of writing any other.
 pub fn Glossary.clear_name(self, node: Node) -> Text? {
+  claim if result is some(text) { is_form_of(text, node.name, node.outer_names) }
+
   for text in ways_to_write(node) {
     if @meanings.get(reading_key(text)) is some(:only(_)) { return text }
   }
@@ -79,11 +88,17 @@ pub fn Glossary.clear_name(self, node: Node) -> Text? {
 }
 
 // Returns a place's name after those of all its regions, as in an address.
-pub fn full_name(node: Node) -> Text { node.outer_names.join("") + node.name }
+pub fn full_name(node: Node) -> Text {
+  claim result.bytes == node.outer_names.flat_map(outer_name => outer_name.bytes) + node.name.bytes
+
+  node.outer_names.join("") + node.name
+}
 
 // The best way comes first. Outer regions are tried before inner ones, since viewers everywhere
 // know where a prefecture is.
 fn ways_to_write(node: Node) -> List<Text> {
+  claim every text in result { is_form_of(text, node.name, node.outer_names) }
+
   var ways: List<Text> = [node.name]
   for outer_name in node.outer_names { ways.push(outer_name + node.name) }
   ways.push(full_name(node))

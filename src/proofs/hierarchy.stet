@@ -44,6 +44,11 @@ spec fn is_added(
   if after.size != before.size + 1 { return false }
   node = after[before.size]
   node.code == place.code
+    and node.name == place.name
+    and node.outer_names.size == outer.size
+    and (every at, region in outer {
+      region < before.size and node.outer_names[at] == before[region].name
+    })
     and node.child_count == child_count
     and (if child_count == 0 { node.towns == [place.code] } else { node.towns.is_empty() })
     and every at in 0..before.size {
@@ -72,12 +77,22 @@ spec fn is_top_down(visited: [Place], places: [Place]) -> Bool {
   }
 }
 
+// Whether `outer` leads from the top down to a place's parent.
+spec fn is_path_to(code: Int, outer: [Size], visited: [Place], places: [Place]) -> Bool {
+  opaque
+
+  ancestor(code, outer.size + 1, places) is none and every at, region in outer {
+    region < visited.size and ancestor(code, outer.size - at, places) == visited[region].code
+  }
+}
+
 // Whether a place can be visited next, and `outer` has the positions of the regions around it.
 spec fn is_ready(place: Place, outer: [Size], visited: [Place], places: [Place]) -> Bool {
   places.has(place)
     and not has_code(visited, place.code)
     and (if place.parent is some(parent) { has_code(visited, parent) })
     and (every region in outer { region < visited.size })
+    and is_path_to(place.code, outer, visited, places)
     and every at in 0..visited.size {
       outer.count_of(at) == if is_within(place.code, visited[at].code, places) { 1 } else { 0 }
     }
@@ -121,7 +136,10 @@ spec fn has_towns_so_far(node: Node, visited: [Place], places: [Place]) -> Bool 
 
 spec fn are_nodes_so_far(nodes: [Node], visited: [Place], places: [Place]) -> Bool {
   nodes.size == visited.size and every at, node in nodes {
-    node.code == visited[at].code and has_towns_so_far(node, visited, places)
+    node.code == visited[at].code
+      and node.name == visited[at].name
+      and has_listed_names(node, places)
+      and has_towns_so_far(node, visited, places)
   }
 }
 
@@ -204,7 +222,9 @@ proof fn walk_starts(places: [Place], tops: [Place], waiting: [(Place, List<Size
   prove every at, top in tops { waiting[tops.size - 1 - at].0 == top }
   prove skips_nothing(places, [], waiting)
   prove waits_once(waiting)
-  prove every each in waiting { is_ready(each.0, each.1, [], places) }
+  prove every each in waiting { is_ready(each.0, each.1, [], places) } by {
+    ancestor_by_parent(each.0, 1, places)
+  }
 }
 
 proof fn next_place(places: [Place], visited: [Place], waiting: [(Place, List<Size>)]) {
@@ -262,6 +282,15 @@ proof fn child_is_ready(
   within_by_parent(place, place.code, places)
   within_by_parent(child, place.code, places)
   prove not has_code(visited + [place], child.code)
+  prove is_path_to(child.code, around, visited + [place], places) by {
+    ancestor_by_parent(child, around.size + 1, places)
+    prove every at, region in around {
+      ancestor(child.code, around.size - at, places) == (visited + [place])[region].code
+    } by {
+      ancestor_by_parent(child, around.size - at, places)
+    }
+  }
+
   prove every region in visited {
     is_within(child.code, region.code, places) == is_within(place.code, region.code, places)
   } by {
@@ -330,6 +359,7 @@ proof fn nodes_grow(
 
   codes_after_visit(visited, place)
   prove is_town(place.code, places) == (child_count == 0)
+  prove are_outer_names(after[before.size].outer_names, place.code, places)
   prove every at in 0..before.size { has_towns_so_far(after[at], visited + [place], places) } by {
     prove has_towns_so_far(before[at], visited, places)
     if is_town(visited[at].code, places) {
