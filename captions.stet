@@ -11,6 +11,11 @@ import ./src/layout { Screen }
 import ./src/problem { PlaceProblem, Problem }
 import ./src/reports as reporting { Correction, Report }
 
+// Whether the previous bulletin gave a town an intensity.
+spec fn was_shown(town: Int, previous: Bulletin?) -> Bool {
+  previous is some(aired) and bulletin.strength_shown(aired.entries(), town) > 0
+}
+
 // Makes the pages for one earthquake. Pass all its reports so far, in any order, and all its
 // corrections, oldest first. Changes since `previous` are marked, and with none, nothing is.
 export fn compose(
@@ -39,6 +44,19 @@ export fn compose(
         condense.shows(result.entries(), report.town)
       }
     }
+  }
+
+  // A town is shown exactly once if it has a report or has just lost it, and otherwise not at all.
+  claim if succeeds {
+    every town: Int {
+      is_due = reporting.has_report(town, reports, corrections) or was_shown(town, previous)
+      bulletin.times_shown(result.entries(), town) == if is_due { 1 } else { 0 }
+    }
+  }
+
+  // A withdrawn town is listed by its own name.
+  claim if succeeds {
+    every entry in result.entries() { entry.intensity is not none or entry.towns == [entry.place] }
   }
 
   // Every page fits the screen, and no name is cut.

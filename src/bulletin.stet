@@ -65,3 +65,17 @@ pub spec fn is_strongest_first(entries: [Entry]) -> Bool {
 // All the names, in the order that a viewer reads them.
 pub spec fn Bulletin.entries(self) -> [Entry] { @pages.flat_map(page => page.entries()) }
 pub spec fn Page.entries(self) -> [Entry] { @lines.flat_map(line => line.entries) }
+
+// How many of the names stand for a town.
+pub spec fn times_shown(entries: [Entry], town: Int) -> Int {
+  entries.sum(entry => entry.towns.count_of(town))
+}
+
+// The greatest strength that some names give a town, or 0 if they give it none.
+pub spec fn strength_shown(entries: [Entry], town: Int) -> Int {
+  claim result >= 0
+
+  last = entries.last() else return 0
+  own = if last.towns.has(town) { strength(last.intensity) } else { 0 }
+  max(strength_shown(entries[..entries.size - 1], town), own)
+}

@@ -1,6 +1,6 @@
 // Compares the towns' intensities with those that the previous bulletin showed.
 
-import ./bulletin { Bulletin, Change }
+import ./bulletin { Bulletin, Change, Entry, strength, strength_shown }
 import ./problem { Problem }
 import ./reports { Intensity }
 
@@ -9,21 +9,60 @@ pub data History { before: Map<Int, Intensity>, now: Map<Int, Intensity> }
 
 // Returns the intensity of each town that a bulletin showed, by its own name or by a region's.
 pub fn shown_by(previous: Bulletin, towns: Set<Int>) -> Map<Int, Intensity> fails Problem {
+  claim if succeeds {
+    is_record_of(result, previous.entries()) and every town, _ in result { towns.has(town) }
+  }
+
+  claim if fails problem {
+    problem is :unknown_previous_town(town)
+      and not towns.has(town)
+      and strength_shown(previous.entries(), town) > 0
+  }
+
   var shown = Map<Int, Intensity>()
-  for page in previous.pages {
-    for line in page.lines {
-      for entry in line.entries {
-        intensity = entry.intensity else continue
-        for town in entry.towns {
-          // It would have to be shown as withdrawn, and there's no name for it.
-          if not towns.has(town) { fail :unknown_previous_town(town) }
-          reports.keep_strongest(edit shown, town, intensity)
-        }
+  for number, page in previous.pages {
+    invariant is_record_of(shown, previous.pages[..number].flat_map(done => done.entries()))
+
+    spec earlier = previous.pages[..number].flat_map(done => done.entries())
+    for row, line in page.lines {
+      invariant is_record_of(shown, earlier + page.lines[..row].flat_map(done => done.entries))
+
+      spec above = earlier + page.lines[..row].flat_map(done => done.entries)
+      for at, entry in line.entries {
+        invariant is_record_of(shown, above + line.entries[..at])
+
+        record(edit shown, entry)
       }
     }
   }
 
+  // Such a town would have to be shown as withdrawn, and there's no name for it.
+  for town, _ in shown {
+    if not towns.has(town) { fail :unknown_previous_town(town) }
+  }
+
   shown
+}
+
+spec fn is_record_of(shown: Map<Int, Intensity>, entries: [Entry]) -> Bool {
+  every town: Int { strength(shown.get(town)) == strength_shown(entries, town) }
+}
+
+fn record(edit shown: Map<Int, Intensity>, entry: Entry) {
+  claim every town: Int {
+    own = if entry.towns.has(town) { strength(entry.intensity) } else { 0 }
+    strength(shown.get(town)) == max(strength((old shown).get(town)), own)
+  }
+
+  intensity = entry.intensity else return
+  for at, town in entry.towns {
+    invariant every code: Int {
+      own = if entry.towns[..at].has(code) { strength(intensity) } else { 0 }
+      strength(shown.get(code)) == max(strength((old shown).get(code)), own)
+    }
+
+    reports.keep_strongest(edit shown, town, intensity)
+  }
 }
 
 // Whether a town goes under this intensity's heading, or for none, among the withdrawn.

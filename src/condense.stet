@@ -1,7 +1,7 @@
 // Chooses the names to show, and their order.
 
 import ./atlas { Area, Atlas }
-import ./bulletin { Entry, is_strongest_first, strength }
+import ./bulletin { Entry, is_strongest_first, strength, times_shown }
 import ./changes { History }
 import ./layout
 import ./reports { Intensity }
@@ -16,7 +16,8 @@ pub spec fn is_from_atlas(entry: Entry, atlas: Atlas) -> Bool {
 }
 
 pub spec fn is_accurate(entry: Entry, history: History) -> Bool {
-  every town in entry.towns { history.now.get(town) == entry.intensity }
+  (every town in entry.towns { history.now.get(town) == entry.intensity })
+    and (entry.intensity is not none or entry.towns == [entry.place])
 }
 
 pub spec fn shows(entries: [Entry], town: Int) -> Bool {
@@ -33,6 +34,11 @@ pub fn entries(atlas: Atlas, history: History, screen_width: Int) -> List<Entry>
     if history.now.has(town) { shows(result, town) }
   }
 
+  claim every town: Int {
+    is_due = atlas.towns.has(town) and (history.now.has(town) or history.before.has(town))
+    times_shown(result, town) == if is_due { 1 } else { 0 }
+  }
+
   var chosen = List<Entry>()
   for at, intensity in reverse Intensity.all {
     invariant is_strongest_first(chosen)
@@ -40,6 +46,11 @@ pub fn entries(atlas: Atlas, history: History, screen_width: Int) -> List<Entry>
     invariant every entry in chosen { is_from_atlas(entry, atlas) and is_accurate(entry, history) }
     invariant every town in atlas.towns {
       if strength(history.now.get(town)) > at { shows(chosen, town) }
+    }
+
+    invariant every town: Int {
+      is_done = atlas.towns.has(town) and strength(history.now.get(town)) > at
+      times_shown(chosen, town) == if is_done { 1 } else { 0 }
     }
 
     chosen.append(entries_at(intensity, atlas, history, screen_width))
@@ -62,6 +73,11 @@ fn entries_at(
     if history.is_listed_at(town, intensity) { shows(result, town) }
   }
 
+  claim every town: Int {
+    is_due = atlas.towns.has(town) and history.is_listed_at(town, intensity)
+    times_shown(result, town) == if is_due { 1 } else { 0 }
+  }
+
   var chosen = List<Entry>(), shown = Set<Int>()
 
   // A region comes before its contents, so it gets the first chance to stand for them.
@@ -70,7 +86,14 @@ fn entries_at(
       entry.intensity == intensity and is_from_atlas(entry, atlas) and is_accurate(entry, history)
     }
 
-    invariant every town in shown { shows(chosen, town) }
+    invariant every town in shown {
+      shows(chosen, town) and atlas.towns.has(town) and history.is_listed_at(town, intensity)
+    }
+
+    invariant every town: Int {
+      times_shown(chosen, town) == if shown.has(town) { 1 } else { 0 }
+    }
+
     invariant every done in atlas.areas[..at] {
       if done.towns == [done.code] and history.is_listed_at(done.code, intensity) {
         shown.has(done.code)

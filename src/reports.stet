@@ -36,6 +36,13 @@ pub spec fn corrected(report: Report, corrections: [Correction]) -> Intensity? {
   corrected(report, corrections[..corrections.size - 1])
 }
 
+// Whether a town has a report that hasn't been withdrawn.
+pub spec fn has_report(town: Int, reports: [Report], corrections: [Correction]) -> Bool {
+  any report in reports {
+    report.town == town and corrected(report, corrections) is not none
+  }
+}
+
 // Whether each town has the strongest of its corrected reports, and only such towns are there.
 pub spec fn is_strongest_by_town(
   intensities: Map<Int, Intensity>,
