@@ -4,7 +4,7 @@
 must only panic explicitly
 
 import ./src/atlas { Atlas }
-import ./src/bulletin { Bulletin, Change }
+import ./src/bulletin { Bulletin, Change, Entry }
 import ./src/changes { History }
 import ./src/condense
 import ./src/layout { Screen }
@@ -14,6 +14,16 @@ import ./src/reports as reporting { Correction, Report }
 // Whether the previous bulletin gave a town an intensity.
 spec fn was_shown(town: Int, previous: Bulletin?) -> Bool {
   previous is some(aired) and bulletin.strength_shown(aired.entries(), town) > 0
+}
+
+// Whether an entry says how its towns differ from the previous bulletin.
+spec fn has_right_change(entry: Entry, previous: Bulletin?) -> Bool {
+  aired = previous else return entry.change is :unchanged
+  now = bulletin.strength(entry.intensity)
+  town_changes = entry.towns.map(
+    town => changes.change_between(bulletin.strength_shown(aired.entries(), town), now)
+  )
+  changes.sums_up(entry.change, town_changes)
 }
 
 // Makes the pages for one earthquake. Pass all its reports so far, in any order, and all its
@@ -57,6 +67,11 @@ export fn compose(
   // A withdrawn town is listed by its own name.
   claim if succeeds {
     every entry in result.entries() { entry.intensity is not none or entry.towns == [entry.place] }
+  }
+
+  // Whatever changed is marked, and nothing else is.
+  claim if succeeds {
+    every entry in result.entries() { has_right_change(entry, previous) }
   }
 
   // Every page fits the screen, and no name is cut.

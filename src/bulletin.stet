@@ -49,6 +49,17 @@ pub table mark(change: Change) -> Str {
   :withdrawn => ""  // Its heading says so.
 }
 
+// A viewer can see each change that has no heading of its own, and can't take it for another.
+claim every change: Change {
+  mark(change).is_empty() == (change is :unchanged | :withdrawn)
+}
+
+claim every one: Change {
+  every other: Change {
+    one == other or mark(one).is_empty() or mark(one) != mark(other)
+  }
+}
+
 // Orders the headings, from 0 for the withdrawn towns up to 9 for the strongest shaking.
 pub spec fn strength(intensity: Intensity?) -> Int {
   if intensity is some(known) { Int(known) + 1 } else { 0 }

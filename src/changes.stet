@@ -70,13 +70,40 @@ pub fn History.is_listed_at(self, town: Int, intensity: Intensity?) -> Bool {
   @now.get(town) == intensity and (@now.has(town) or @before.has(town))
 }
 
+// What happened to a town, given its strength in each bulletin.
+pub spec fn change_between(before: Int, now: Int) -> Change {
+  if now == before { return :unchanged }
+  if before == 0 { return :added }
+  if now == 0 { return :withdrawn }
+  if now > before { :raised } else { :lowered }
+}
+
+// Whether a change is what happened to each of some towns, or is `mixed` because two differ.
+pub spec fn sums_up(change: Change, town_changes: [Change]) -> Bool {
+  if change is not :mixed {
+    return every each in town_changes { each == change }
+  }
+
+  any one in town_changes {
+    any other in town_changes { one != other }
+  }
+}
+
+pub spec fn History.changes_of(self, towns: [Int]) -> [Change] {
+  towns.map(town => change_between(strength(@before.get(town)), strength(@now.get(town))))
+}
+
 // Returns what happened to all of some towns, or `mixed` if they differ.
 pub fn History.change_of(self, towns: [Int]) -> Change {
+  claim sums_up(result, @changes_of(towns))
+
   first = @change_of_town(towns.first() else panic("every place has a town"))
   if towns.all(town => @change_of_town(town) == first) { first } else { :mixed }
 }
 
 fn History.change_of_town(self, town: Int) -> Change {
+  claim result == change_between(strength(@before.get(town)), strength(@now.get(town)))
+
   now = @now.get(town) else return if @before.has(town) { :withdrawn } else { :unchanged }
   before = @before.get(town) else return :added
   if Int(now) > Int(before) {

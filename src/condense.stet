@@ -18,6 +18,7 @@ pub spec fn is_from_atlas(entry: Entry, atlas: Atlas) -> Bool {
 pub spec fn is_accurate(entry: Entry, history: History) -> Bool {
   (every town in entry.towns { history.now.get(town) == entry.intensity })
     and (entry.intensity is not none or entry.towns == [entry.place])
+    and changes.sums_up(entry.change, history.changes_of(entry.towns))
 }
 
 pub spec fn shows(entries: [Entry], town: Int) -> Bool {
