@@ -9,21 +9,33 @@ import ./src/changes { History }
 import ./src/condense
 import ./src/layout { Screen }
 import ./src/problem { PlaceProblem, Problem }
-import ./src/reports as reporting { Correction, Report }
+import ./src/reports as reporting { Correction, Intensity, Report }
+import ./src/width { cells_of }
 
 // Whether the previous bulletin gave a town an intensity.
 spec fn was_shown(town: Int, previous: Bulletin?) -> Bool {
   previous is some(aired) and bulletin.strength_shown(aired.entries(), town) > 0
 }
 
-// Whether an entry says how its towns differ from the previous bulletin.
+// What has happened to a town that now has this intensity.
+spec fn change_since(previous: Bulletin?, town: Int, intensity: Intensity?) -> Change {
+  aired = previous else return :unchanged
+  before = bulletin.strength_shown(aired.entries(), town)
+  changes.change_between(before, bulletin.strength(intensity))
+}
+
 spec fn has_right_change(entry: Entry, previous: Bulletin?) -> Bool {
-  aired = previous else return entry.change is :unchanged
-  now = bulletin.strength(entry.intensity)
-  town_changes = entry.towns.map(
-    town => changes.change_between(bulletin.strength_shown(aired.entries(), town), now)
-  )
+  town_changes = entry.towns.map(town => change_since(previous, town, entry.intensity))
   changes.sums_up(entry.change, town_changes)
+}
+
+// Whether a town's name and the mark for a change don't fit on a line of their own.
+spec fn is_too_long(town: Int, change: Change, atlas: Atlas, screen: Screen) -> Bool {
+  any area in atlas.areas {
+    area.code == town
+      and area.towns == [town]
+      and layout.width_alone(area.label) + cells_of(bulletin.mark(change)) > screen.width
+  }
 }
 
 // Makes the pages for one earthquake. Pass all its reports so far, in any order, and all its
@@ -35,6 +47,31 @@ export fn compose(
   screen: Screen,
   previous: Bulletin?,
 ) -> Bulletin fails Problem {
+  spec is_input_good = reporting.are_sound(atlas.towns, reports, corrections)
+    and (every town: Int { atlas.towns.has(town) or not was_shown(town, previous) })
+    and screen.width >= 1
+    and screen.height >= 1
+
+  // Good input always gets a bulletin on a screen of the safe width, and bad input never gets one.
+  claim if is_input_good and screen.width >= safe_width(atlas) { succeeds }
+  claim if succeeds { is_input_good }
+
+  // On any screen, a refusal names a real fault.
+  claim if fails problem {
+    match problem {
+      :conflicting_reports(id) => reporting.is_conflicting(id, reports)
+      :unknown_report(id) => reporting.is_missing(id, reports, corrections)
+      :unknown_town(id) => reporting.is_misplaced(id, atlas.towns, reports, corrections)
+      :unknown_previous_town(town) => was_shown(town, previous) and not atlas.towns.has(town)
+      :empty_screen => screen.width < 1 or screen.height < 1
+      :too_narrow(town) => any intensity: Intensity? {
+        reporting.reported(town, intensity, reports, corrections)
+          and (intensity is not none or was_shown(town, previous))
+          and is_too_long(town, change_since(previous, town, intensity), atlas, screen)
+      }
+    }
+  }
+
   // Stronger shaking always comes first.
   claim if succeeds { bulletin.is_strongest_first(result.entries()) }
 
@@ -81,17 +118,51 @@ export fn compose(
 
   now = reporting.by_town(atlas.towns, reports, corrections)
   before = if previous is some(aired) { changes.shown_by(aired, atlas.towns) } else { now }
-  layout.lay_out(condense.entries(atlas, History { before, now }, screen.width), screen)
+  entries = condense.entries(atlas, History { before, now }, screen.width)
+  prove every entry in entries {
+    if layout.width_alone(entry.text) > screen.width {
+      reporting.reported(entry.place, entry.intensity, reports, corrections)
+        and (entry.intensity is not none or was_shown(entry.place, previous))
+        and is_too_long(
+          entry.place,
+          change_since(previous, entry.place, entry.intensity),
+          atlas,
+          screen,
+        )
+    }
+  } by {
+    prove entry.towns == [entry.place]
+    prove bulletin.times_shown(entries, entry.place) >= 1
+    prove has_right_change(entry, previous)
+    prove entry.change == change_since(previous, entry.place, entry.intensity)
+    prove every area in atlas.areas {
+      cells_of(bulletin.mark(entry.change).bytes + area.label.bytes)
+        == cells_of(bulletin.mark(entry.change)) + cells_of(area.label)
+    } by {
+      width.cells_add_up(bulletin.mark(entry.change), area.label)
+    }
+  }
+
+  layout.lay_out(entries, screen)
 }
 
 // Returns the width that the atlas's longest town needs when it's marked. Check the screen against
 // it at start-up, since `compose` never finds a screen this wide too narrow.
 export fn safe_width(atlas: Atlas) -> Int {
+  claim result >= 1
+  claim every area in atlas.areas {
+    area.towns != [area.code] or layout.width_alone(area.label) + 2 <= result
+  }
+
+  // It asks for no more than some town needs.
+  claim result == 1 or any area in atlas.areas {
+    area.towns == [area.code] and layout.width_alone(area.label) + 2 == result
+  }
+
   var widest = 1
   for area in atlas.areas {
-    if area.is_region() { continue }
-    for change in Change.all {
-      widest = max(widest, layout.width_needed(bulletin.mark(change) + area.label))
+    if not area.is_region() {
+      widest = max(widest, layout.width_needed(area.label) + bulletin.mark_cells)
     }
   }
 

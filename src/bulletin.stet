@@ -1,6 +1,7 @@
 // The captions that the caller gets back.
 
 import ./reports { Intensity }
+import ./width { cells_of }
 
 // The pages, in the order that they should go on air. There are none if there's nothing to say.
 pub data Bulletin { pages: List<Page> }
@@ -47,6 +48,12 @@ pub table mark(change: Change) -> Str {
   :lowered   => "↓"
   :mixed     => "＊"
   :withdrawn => ""  // Its heading says so.
+}
+
+pub const mark_cells = 2
+
+claim every change: Change {
+  cells_of(mark(change)) == if mark(change).is_empty() { 0 } else { mark_cells }
 }
 
 // A viewer can see each change that has no heading of its own, and can't take it for another.

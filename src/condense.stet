@@ -21,6 +21,22 @@ pub spec fn is_accurate(entry: Entry, history: History) -> Bool {
     and changes.sums_up(entry.change, history.changes_of(entry.towns))
 }
 
+// Only a town is ever chosen though its name doesn't fit.
+pub spec fn fits_or_is_town(entry: Entry, screen_width: Int) -> Bool {
+  layout.width_alone(entry.text) <= screen_width or entry.towns == [entry.place]
+}
+
+pub spec fn is_good_choice(
+  entry: Entry,
+  atlas: Atlas,
+  history: History,
+  screen_width: Int,
+) -> Bool {
+  is_from_atlas(entry, atlas)
+    and is_accurate(entry, history)
+    and fits_or_is_town(entry, screen_width)
+}
+
 pub spec fn shows(entries: [Entry], town: Int) -> Bool {
   any entry in entries { entry.towns.has(town) }
 }
@@ -30,7 +46,7 @@ pub spec fn shows(entries: [Entry], town: Int) -> Bool {
 // intensity stands for them, if its name fits on a line.
 pub fn entries(atlas: Atlas, history: History, screen_width: Int) -> List<Entry> {
   claim is_strongest_first(result)
-  claim every entry in result { is_from_atlas(entry, atlas) and is_accurate(entry, history) }
+  claim every entry in result { is_good_choice(entry, atlas, history, screen_width) }
   claim every town in atlas.towns {
     if history.now.has(town) { shows(result, town) }
   }
@@ -44,7 +60,7 @@ pub fn entries(atlas: Atlas, history: History, screen_width: Int) -> List<Entry>
   for at, intensity in reverse Intensity.all {
     invariant is_strongest_first(chosen)
       and every entry in chosen { strength(entry.intensity) > at }
-    invariant every entry in chosen { is_from_atlas(entry, atlas) and is_accurate(entry, history) }
+    invariant every entry in chosen { is_good_choice(entry, atlas, history, screen_width) }
     invariant every town in atlas.towns {
       if strength(history.now.get(town)) > at { shows(chosen, town) }
     }
@@ -67,7 +83,7 @@ fn entries_at(
   screen_width: Int,
 ) -> List<Entry> {
   claim every entry in result {
-    entry.intensity == intensity and is_from_atlas(entry, atlas) and is_accurate(entry, history)
+    entry.intensity == intensity and is_good_choice(entry, atlas, history, screen_width)
   }
 
   claim every town in atlas.towns {
@@ -84,7 +100,7 @@ fn entries_at(
   // A region comes before its contents, so it gets the first chance to stand for them.
   for at, area in atlas.areas {
     invariant every entry in chosen {
-      entry.intensity == intensity and is_from_atlas(entry, atlas) and is_accurate(entry, history)
+      entry.intensity == intensity and is_good_choice(entry, atlas, history, screen_width)
     }
 
     invariant every town in shown {

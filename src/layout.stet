@@ -39,8 +39,14 @@ table intensity_heading(intensity: Intensity) -> Str {
   :seven      => "震度７\u{3000}"
 }
 
-// Returns the width of a line that has just this name.
-pub fn width_needed(text: Str) -> Int { margin_cells + gap_cells + cells(text) }
+// The width of a line that has just this name, after a heading and a space.
+pub spec fn width_alone(text: [u8]) -> Int { 8 + 2 + cells_of(text) }
+
+pub fn width_needed(text: Str) -> Int {
+  claim result == width_alone(text)
+
+  margin_cells + gap_cells + cells(text)
+}
 
 // Whether a page is within the screen.
 pub spec fn fits(page: Page, screen: Screen) -> Bool {
@@ -68,6 +74,16 @@ pub fn lay_out(entries: [Entry], screen: Screen) -> Bulletin fails Problem {
     == (screen.width >= 1
       and screen.height >= 1
       and every entry in entries { width_needed(entry.text) <= screen.width })
+  claim if fails problem {
+    match problem {
+      :empty_screen => screen.width < 1 or screen.height < 1
+      :too_narrow(place) => any entry in entries {
+        entry.place == place and width_alone(entry.text) > screen.width
+      }
+      else => false
+    }
+  }
+
   claim if succeeds { result.entries() == entries }
   claim if succeeds {
     every page in result.pages { fits(page, screen) and reads_correctly(page) }
