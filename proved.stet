@@ -1,0 +1,39 @@
+// Rules that span two calls: from the caller's list of places, through an atlas, to the pages.
+
+import ./captions
+import ./src/atlas as atlases { Atlas }
+import ./src/bulletin as bulletins { Bulletin }
+import ./src/hierarchy { Place, is_town, is_within }
+import ./src/layout { Screen }
+import ./src/reports as reporting { Correction, Report }
+
+pub proof fn pages_are_true_to_the_places(
+  places: [Place],
+  reports: [Report],
+  corrections: [Correction],
+  screen: Screen,
+  previous: Bulletin?,
+) {
+  // A viewer anywhere inside a named place is never told of shaking that their town didn't report.
+  claim if Atlas.new(places) returns atlas
+      and captions.compose(atlas, reports, corrections, screen, previous) returns bulletin {
+    every entry in bulletin.entries() {
+      every town: Int {
+        if is_town(town, places) and is_within(town, entry.place, places) {
+          reporting.reported(town, entry.intensity, reports, corrections)
+        }
+      }
+    }
+  }
+
+  // An entry has just its place's towns, and its text is a mark and then that place's whole name.
+  claim if Atlas.new(places) returns atlas
+      and captions.compose(atlas, reports, corrections, screen, previous) returns bulletin {
+    every entry in bulletin.entries() {
+      hierarchy.are_towns_of(entry.towns, entry.place, places) and any label: Text {
+        entry.text.bytes == bulletins.mark(entry.change).bytes + label.bytes
+          and atlases.is_label_of(label, entry.place, places)
+      }
+    }
+  }
+}
