@@ -116,6 +116,10 @@ export fn compose(
     every page in result.pages { layout.fits(page, screen) and layout.reads_correctly(page) }
   }
 
+  // No input can hang the graphics program, or abort it.
+  claim terminates
+  claim never panics
+
   now = reporting.by_town(atlas.towns, reports, corrections)
   before = if previous is some(aired) { changes.shown_by(aired, atlas.towns) } else { now }
   entries = condense.entries(atlas, History { before, now }, screen.width)

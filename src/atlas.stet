@@ -71,6 +71,10 @@ export fn Atlas.new(places: [Place]) -> Atlas fails PlaceProblem {
     (problem is :bad_name(_) | :same_name(_)) or hierarchy.has_fault(places, problem)
   }
 
+  // Not even parents that go round in a circle can hang the caller, or abort it.
+  claim terminates
+  claim never panics
+
   if places.first_where(place => not names.is_valid_name(place.name)) is some(place) {
     fail :bad_name(place.code)
   }

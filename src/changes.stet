@@ -95,6 +95,7 @@ pub spec fn History.changes_of(self, towns: [Int]) -> [Change] {
 
 // Returns what happened to all of some towns, or `mixed` if they differ.
 pub fn History.change_of(self, towns: [Int]) -> Change {
+  proved require towns.size >= 1
   claim sums_up(result, @changes_of(towns))
 
   first = @change_of_town(towns.first() else panic("every place has a town"))

@@ -134,6 +134,8 @@ fn entries_at(
 }
 
 fn entry_for(area: Area, intensity: Intensity?, history: History) -> Entry {
+  proved require area.towns.size >= 1
+
   change = history.change_of(area.towns)
   text = bulletin.mark(change) + area.label
   Entry { place: area.code, text, intensity, change, towns: area.towns }

@@ -131,6 +131,7 @@ pub fn arrange(places: [Place]) -> List<Node> fails PlaceProblem {
   proof walk_starts(places, tops, waiting)
 
   while not waiting.is_empty() {
+    decreases places.count(each => not has_code(visited, each.code))
     invariant is_walk(places, visited, waiting)
     invariant are_nodes_so_far(nodes, visited, places)
 

@@ -56,6 +56,8 @@ data Ground { first_town: Int, town_count: Size }
 pub type Glossary { meanings: Map<Text, Meaning> }
 
 pub fn Glossary.new(nodes: [Node]) -> Glossary {
+  proved require every node in nodes { node.towns.size >= 1 }
+
   var meanings = Map<Text, Meaning>()
   for node in nodes {
     first_town = node.towns.first() else panic("every place has a town")
