@@ -43,6 +43,17 @@ pub spec fn is_label_of(label: [u8], code: Int, places: [Place]) -> Bool {
   }
 }
 
+// Whether some way of writing one place reads the same as some way of writing another.
+spec fn can_read_alike(one: Int, other: Int, places: [Place]) -> Bool {
+  any label: Text {
+    any other_label: Text {
+      is_label_of(label, one, places)
+        and is_label_of(other_label, other, places)
+        and names.reading_key(label) == names.reading_key(other_label)
+    }
+  }
+}
+
 pub spec fn is_from_places(area: Area, places: [Place]) -> Bool {
   hierarchy.are_towns_of(area.towns, area.code, places)
     and is_label_of(area.label, area.code, places)
@@ -62,13 +73,20 @@ export fn Atlas.new(places: [Place]) -> Atlas fails PlaceProblem {
     every area in result.areas { is_from_places(area, places) }
   }
 
-  // Names aside, a list is refused exactly when it isn't a tree.
+  // A list that isn't a tree or has a bad name is refused, and a refusal names a real fault.
   claim if succeeds {
-    every problem: PlaceProblem { not hierarchy.has_fault(places, problem) }
+    (every problem: PlaceProblem { not hierarchy.has_fault(places, problem) })
+      and every place in places { names.is_valid_name(place.name) }
   }
 
   claim if fails problem {
-    (problem is :bad_name(_) | :same_name(_)) or hierarchy.has_fault(places, problem)
+    match problem {
+      :bad_name(code) => any place in places {
+        place.code == code and not names.is_valid_name(place.name)
+      }
+      :same_name(code) => any other: Int { other != code and can_read_alike(code, other, places) }
+      else => hierarchy.has_fault(places, problem)
+    }
   }
 
   // Not even parents that go round in a circle can hang the caller, or abort it.
@@ -93,9 +111,17 @@ export fn Atlas.new(places: [Place]) -> Atlas fails PlaceProblem {
       if hierarchy.is_town(done.code, places) { towns.has(done.code) }
     }
 
+    invariant every key in label_keys {
+      any area in areas { names.reading_key(area.label) == key }
+    }
+
+    invariant every area in areas {
+      any done in nodes[..at] { done.code == area.code }
+    }
+
     label = label_for(node, glossary) else continue
-    if not label_keys.add(names.reading_key(label)) { fail :same_name(node.code) }
     prove is_label_of(label, node.code, places)
+    if not label_keys.add(names.reading_key(label)) { fail :same_name(node.code) }
     prove if node.towns == [node.code] { node.towns.count_of(node.code) == 1 }
     if node.towns == [node.code] { towns.add(node.code) }
     areas.push(Area { code: node.code, label, towns: node.towns })

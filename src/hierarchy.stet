@@ -120,6 +120,8 @@ pub fn arrange(places: [Place]) -> List<Node> fails PlaceProblem {
     every node in result { has_listed_names(node, places) }
   }
 
+  claim if succeeds { result.all_distinct(node => node.code) }
+
   children = children_by_parent(places)
   var nodes = List<Node>()
   spec var visited: [Place] = []
@@ -133,7 +135,7 @@ pub fn arrange(places: [Place]) -> List<Node> fails PlaceProblem {
   while not waiting.is_empty() {
     decreases places.count(each => not has_code(visited, each.code))
     invariant is_walk(places, visited, waiting)
-    invariant are_nodes_so_far(nodes, visited, places)
+    invariant are_nodes_so_far(nodes, visited, places) and nodes.all_distinct(node => node.code)
 
     spec waiting_before = waiting
     spec nodes_before = nodes
