@@ -39,6 +39,11 @@ table intensity_heading(intensity: Intensity) -> Str {
   :seven      => "震度７\u{3000}"
 }
 
+// A viewer can't take one heading for another.
+claim every one: Intensity? {
+  every other: Intensity? { one == other or heading(one) != heading(other) }
+}
+
 // The width of a line that has just this name, after a heading and a space.
 pub spec fn width_alone(text: [u8]) -> Int { 8 + 2 + cells_of(text) }
 
