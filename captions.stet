@@ -123,6 +123,8 @@ export fn compose(
   now = reporting.by_town(atlas.towns, reports, corrections)
   before = if previous is some(aired) { changes.shown_by(aired, atlas.towns) } else { now }
   entries = condense.entries(atlas, History { before, now }, screen.width)
+
+  // A name that doesn't fit is a single town's, and is as wide as its mark and its label together.
   prove every entry in entries {
     if layout.width_alone(entry.text) > screen.width {
       reporting.reported(entry.place, entry.intensity, reports, corrections)

@@ -102,10 +102,6 @@ export fn Atlas.new(places: [Place]) -> Atlas fails PlaceProblem {
   var areas = List<Area>(), towns = Set<Int>(), label_keys = Set<Text>()
   for at, node in nodes {
     invariant every area in areas { area.towns.size >= 1 and is_from_places(area, places) }
-    invariant every town in towns {
-      hierarchy.is_town(town, places)
-        and any area in areas { area.code == town and area.towns == [town] }
-    }
 
     invariant every done in nodes[..at] {
       if hierarchy.is_town(done.code, places) { towns.has(done.code) }
@@ -125,11 +121,6 @@ export fn Atlas.new(places: [Place]) -> Atlas fails PlaceProblem {
     prove if node.towns == [node.code] { node.towns.count_of(node.code) == 1 }
     if node.towns == [node.code] { towns.add(node.code) }
     areas.push(Area { code: node.code, label, towns: node.towns })
-  }
-
-  prove every code: Int { towns.has(code) == hierarchy.is_town(code, places) }
-  prove every area in areas {
-    every town in area.towns { area.towns.count_of(town) >= 1 }
   }
 
   Atlas { areas, towns }

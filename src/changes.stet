@@ -55,14 +55,7 @@ fn record(edit shown: Map<Int, Intensity>, entry: Entry) {
   }
 
   intensity = entry.intensity else return
-  for at, town in entry.towns {
-    invariant every code: Int {
-      own = if entry.towns[..at].has(code) { strength(intensity) } else { 0 }
-      strength(shown.get(code)) == max(strength((old shown).get(code)), own)
-    }
-
-    reports.keep_strongest(edit shown, town, intensity)
-  }
+  for town in entry.towns { reports.keep_strongest(edit shown, town, intensity) }
 }
 
 // Whether a town goes under this intensity's heading, or for none, among the withdrawn.

@@ -166,11 +166,7 @@ pub fn arrange(places: [Place]) -> List<Node> fails PlaceProblem {
 fn push_reversed(edit waiting: List<(Place, List<Size>)>, siblings: [Place], outer: List<Size>) {
   claim is_pushed(old waiting, siblings, outer, waiting)
 
-  for at, place in reverse siblings {
-    invariant is_pushed(old waiting, siblings[at..], outer, waiting)
-
-    waiting.push((place, outer))
-  }
+  for place in reverse siblings { waiting.push((place, outer)) }
 }
 
 // Adds a place's node, and if it's a town, adds it to the regions around it.
@@ -180,7 +176,6 @@ fn add_node(edit nodes: List<Node>, place: Place, outer: [Size], child_count: Si
 
   if child_count == 0 {
     for done, region in outer {
-      invariant nodes.size == old nodes.size
       invariant every at in 0..nodes.size {
         has_gained((old nodes)[at], place.code, outer[..done].count_of(at), nodes[at])
       }

@@ -24,6 +24,8 @@ const blank_margin: Str = "\u{3000}\u{3000}\u{3000}\u{3000}"
 const margin_cells = 8
 
 fn heading(intensity: Intensity?) -> Str {
+  claim cells_of(result) == margin_cells
+
   if intensity is some(known) { intensity_heading(known) } else { "取り消し" }
 }
 

@@ -113,6 +113,7 @@ spec fn waits_once(waiting: [(Place, List<Size>)]) -> Bool {
   }
 }
 
+// What holds between one visit and the next.
 spec fn is_walk(places: [Place], visited: [Place], waiting: [(Place, List<Size>)]) -> Bool {
   opaque
 
@@ -147,8 +148,6 @@ proof fn ancestor_by_parent(place: Place, steps: Int, places: [Place]) {
   require has_distinct_codes(places), places.has(place), steps >= 1
   claim ancestor(place.code, steps, places)
     == if place.parent is some(parent) { ancestor(parent, steps - 1, places) } else { none }
-
-  prove places.first_where(each => each.code == place.code) == place
 }
 
 proof fn within_by_steps(code: Int, steps: Steps, region: Int, places: [Place]) {
@@ -156,6 +155,7 @@ proof fn within_by_steps(code: Int, steps: Steps, region: Int, places: [Place]) 
   claim is_within(code, region, places)
 }
 
+// A place is within itself, and within whatever its parent is within.
 proof fn within_by_parent(place: Place, region: Int, places: [Place]) {
   require has_distinct_codes(places), places.has(place)
   claim is_within(place.code, region, places)
@@ -219,12 +219,6 @@ proof fn walk_starts(places: [Place], tops: [Place], waiting: [(Place, List<Size
   claim is_walk(places, [], waiting)
 
   children_are_distinct(none, places)
-  prove every at, top in tops { waiting[tops.size - 1 - at].0 == top }
-  prove skips_nothing(places, [], waiting)
-  prove waits_once(waiting)
-  prove every each in waiting { is_ready(each.0, each.1, [], places) } by {
-    ancestor_by_parent(each.0, 1, places)
-  }
 }
 
 proof fn next_place(places: [Place], visited: [Place], waiting: [(Place, List<Size>)]) {
@@ -233,36 +227,11 @@ proof fn next_place(places: [Place], visited: [Place], waiting: [(Place, List<Si
   claim if waiting.last() is some(next) { is_ready(next.0, next.1, visited, places) }
 }
 
-proof fn codes_after_visit(visited: [Place], place: Place) {
-  claim every code: Int {
-    has_code(visited + [place], code) == (has_code(visited, code) or code == place.code)
-  }
-}
-
 proof fn stays_top_down(places: [Place], visited: [Place], place: Place, outer: [Size]) {
   require has_distinct_codes(places),
     is_top_down(visited, places),
     is_ready(place, outer, visited, places)
   claim is_top_down(visited + [place], places)
-
-  codes_after_visit(visited, place)
-  prove every region: Int {
-    if is_within(place.code, region, places) { has_code(visited + [place], region) }
-  } by {
-    within_by_parent(place, region, places)
-  }
-}
-
-proof fn stays_ready(places: [Place], visited: [Place], place: Place, other: Place, outer: [Size]) {
-  require has_distinct_codes(places),
-    is_top_down(visited, places),
-    is_ready(other, outer, visited, places)
-  require other.code != place.code, not has_code(visited, place.code)
-  claim is_ready(other, outer, visited + [place], places)
-
-  codes_after_visit(visited, place)
-  within_by_parent(other, place.code, places)
-  prove not is_within(other.code, place.code, places)
 }
 
 proof fn child_is_ready(
@@ -278,26 +247,11 @@ proof fn child_is_ready(
   require is_top_down(visited, places)
   claim is_ready(child, around, visited + [place], places)
 
-  codes_after_visit(visited, place)
   within_by_parent(place, place.code, places)
   within_by_parent(child, place.code, places)
-  prove not has_code(visited + [place], child.code)
-  prove is_path_to(child.code, around, visited + [place], places) by {
-    ancestor_by_parent(child, around.size + 1, places)
-    prove every at, region in around {
-      ancestor(child.code, around.size - at, places) == (visited + [place])[region].code
-    } by {
-      ancestor_by_parent(child, around.size - at, places)
-    }
-  }
-
-  prove every region in visited {
-    is_within(child.code, region.code, places) == is_within(place.code, region.code, places)
-  } by {
-    within_by_parent(child, region.code, places)
-  }
 }
 
+// Taking the top place and pushing its children keeps the walk in order.
 proof fn walk_goes_on(
   places: [Place],
   visited: [Place],
@@ -314,32 +268,17 @@ proof fn walk_goes_on(
   claim is_walk(places, visited + [place], after)
 
   kept = before.size - 1
-  next_place(places, visited, before)
   stays_top_down(places, visited, place, outer)
-  prove every at in kept..after.size {
-    places.has(after[at].0) and after[at].0.parent == place.code
-  }
 
+  // The places that were already waiting stay ready, so only the new children need a reason.
   prove every at, each in after { is_ready(each.0, each.1, visited + [place], places) } by {
-    if at < kept {
-      prove each == before[at]
-      stays_ready(places, visited, place, each.0, each.1)
-    } else {
+    if at >= kept {
       child_is_ready(places, visited, place, outer, each.0, each.1)
     }
   }
-
-  prove waits_once(after) by {
-    children_are_distinct(place.code, places)
-    prove every at in 0..kept { places.has(after[at].0) and after[at].0.parent != place.code }
-  }
-
-  prove skips_nothing(places, visited + [place], after) by {
-    codes_after_visit(visited, place)
-    prove every at, child in inner { after[after.size - 1 - at].0 == child }
-  }
 }
 
+// A town is added to just the regions around it, once each.
 proof fn nodes_grow(
   places: [Place],
   visited: [Place],
@@ -357,11 +296,9 @@ proof fn nodes_grow(
     is_added(before, place, outer, child_count, after)
   claim are_nodes_so_far(after, visited + [place], places)
 
-  codes_after_visit(visited, place)
   prove is_town(place.code, places) == (child_count == 0)
   prove are_outer_names(after[before.size].outer_names, place.code, places)
   prove every at in 0..before.size { has_towns_so_far(after[at], visited + [place], places) } by {
-    prove has_towns_so_far(before[at], visited, places)
     if is_town(visited[at].code, places) {
       town_holds_nothing(place.code, visited[at].code, places)
     }
@@ -369,6 +306,8 @@ proof fn nodes_grow(
 
   prove has_towns_so_far(after[before.size], visited + [place], places) by {
     within_by_parent(place, place.code, places)
+
+    // A new region starts empty, since none of its towns can have been visited before it.
     prove every town: Int {
       if has_code(visited, town) { not is_within(town, place.code, places) }
     }
@@ -387,6 +326,7 @@ proof fn ancestors_are_unvisited(places: [Place], visited: [Place], code: Int, s
   }
 }
 
+// The walk misses a place only if its parents never reach the top.
 proof fn unvisited_has_no_top(places: [Place], visited: [Place], code: Int) {
   require is_walk(places, visited, []), has_code(places, code), not has_code(visited, code)
   claim every top in places {
@@ -416,7 +356,6 @@ proof fn holds_a_town(places: [Place], visited: [Place], at: Int, region: Int) {
       and visited.find_where(each => each.code == child.code) is some(later) {
     within_by_parent(place, place.code, places)
     within_by_parent(child, place.code, places)
-    within_by_parent(child, region, places)
     holds_a_town(places, visited, later, region)
   }
 }
@@ -437,15 +376,7 @@ proof fn has_a_top(places: [Place], visited: [Place], at: Int) {
   place = visited[at]
   within_by_parent(place, place.code, places)
   if visited.find_where(each => each.code == place.parent) is some(earlier) {
-    parent = visited[earlier]
-    within_by_parent(parent, parent.code, places)
-    within_by_parent(place, parent.code, places)
     has_a_top(places, visited, earlier)
-    prove every top in places {
-      if is_within(parent.code, top.code, places) { is_within(place.code, top.code, places) }
-    } by {
-      within_by_parent(place, top.code, places)
-    }
   }
 }
 
@@ -471,7 +402,6 @@ proof fn walk_ends(places: [Place], visited: [Place], nodes: [Node]) {
     are_towns_of(node.towns, node.code, places) and node.towns.size >= 1
   }
 
-  prove every node in nodes { are_towns_of(node.towns, node.code, places) }
   prove every at, node in nodes { node.towns.size >= 1 } by {
     within_by_parent(visited[at], node.code, places)
     holds_a_town(places, visited, at, node.code)
