@@ -83,22 +83,40 @@ Loading 1,880 towns and making two bulletins from 4,700 reports takes the small 
 
 Proved, for every bulletin that's returned:
 - Stronger shaking comes first.
-- Every town that a name stands for reported the intensity that's shown, as its strongest report
-  after corrections, and a withdrawn town has none left. A region's name stands for all the towns
-  that the atlas has for it. Finding those towns in your list of places is only tested.
-- No town that has a report is left out.
+- A name stands for exactly the towns that your list of places puts inside it, at any depth. Each
+  of them reported the intensity that's shown, as its strongest report after corrections.
+- A town that has a report is shown exactly once. So is one that had an intensity in the previous
+  bulletin and has no report left, which is listed as withdrawn, by its own name. No other is shown.
+- A name is marked as the table above says, judged town by town against the previous bulletin's
+  `entries`. What hasn't changed has no mark, and nor has anything in a first bulletin.
+- After its mark, a name is the whole name that you gave the place, with the names of none, one or
+  all of its regions in front.
 - Each line is a margin and whole names, so no name is cut, and each name is under its own
-  intensity's heading on the same page. The headings' wording is only tested.
+  intensity's heading on the same page.
 - Every line fits the width, and every page the height. NOTES.md says how cells are counted.
 
-It's also proved that the library's own code can't panic, other than by running out of room or at
-three run-time checks that the tree of places was built correctly.
+Proved, about what's refused:
+- On a screen at least `captions_safe_width` wide and one line high, you get a bulletin unless two
+  different reports share an id, a correction has no report, or a standing report or the previous
+  bulletin gives an intensity to something that isn't a town in the atlas. Those are always refused.
+- The safe width is just what the atlas's longest town needs with a mark.
+- On any screen, a failure names a real fault. A screen is called too narrow only for a town that
+  has to be shown, and that doesn't fit with its mark.
+- A list of places is refused if it isn't a tree or has a bad name. Otherwise it's refused only if
+  two places can be written so that they read alike.
 
-Only tested, by examples and against a plain model on random earthquakes:
-- Names are unambiguous. That no two are the same is also checked whenever an atlas is made.
-- Changes are marked correctly, withdrawn towns are listed, and no town is shown twice.
-- The largest region that fits is used, and lines and pages are filled.
-- Good input is accepted, and bad input gets the right failure.
+It's also proved that making an atlas or a bulletin always ends, and can't panic unless memory runs
+out. The proofs start once C's arguments have been read, and they trust Stet's own libraries.
+
+Only tested, by examples and against a plain model on random earthquakes, screens and atlases:
+- Names are unambiguous: which names read alike, which region goes in front, and which clashes are
+  refused. That no two names read alike is also checked whenever an atlas is made.
+- Places with the same intensity are in the order of your hierarchy.
+- The largest region that fits is used, even for towns that wouldn't fit by themselves, and lines
+  and pages are filled.
+- The wording of the headings and the characters of the marks. It's proved that no two are the same.
+
+Which names are bad is only tested by examples.
 
 test/hosts.sh runs the C caller on the demo, on bad input and on a whole country, and runs the
 example above. It needs cc and python3, and checks memory if there's valgrind.
