@@ -54,6 +54,7 @@ test "names that only differ in how they're encoded count as shared" {
     ("ニセコ町", "ﾆｾｺ町"),
     ("葛城市", "葛\u{e0100}城市"),
     ("ば町", "は\u{3099}町"),
+    ("ﾂｸﾊﾞ市", "ツクハ゛市"),
     ("鎌ケ谷", "鎌ヶ谷"),
     ("ケ\u{3099}町", "ヶ\u{3099}町"),
     ("平塚市", "平\u{fa10}市"),
