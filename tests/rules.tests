@@ -18,7 +18,7 @@ const name_pools: List<List<Text>> = [
   ["北", "森", "北森", "森町", "ﾆｾｺ", "A町"],
   ["北", "ニセコ", "ﾆｾｺ", "北ﾆｾｺ", "A町", "Ａ町"],
   ["北", "葛城", "葛\u{e0100}城", "塚", "\u{fa10}", "塚\u{fe00}"],
-  ["ハ", "バ", "ハ\u{3099}", "ﾊﾞ", "e", "\u{e9}", "e\u{301}"],
+  ["ハ", "バ", "ハ\u{3099}", "ハ゛", "ﾊﾞ", "e", "\u{e9}", "e\u{301}"],
   ["関ケ原", "関ヶ原", "関ｹ原", "ゲ", "ケ\u{3099}", "ヶ\u{3099}"],
 ]
 
@@ -30,6 +30,7 @@ const readings: List<(Text, Text)> = [
   ("ﾆｾｺ", "ニセコ"),
   ("Ａ", "A"),
   ("ハ\u{3099}", "バ"),
+  ("ハ゛", "バ"),
   ("ﾊﾞ", "バ"),
   ("e\u{301}", "\u{e9}"),
   ("ヶ", "ケ"),
