@@ -35,7 +35,8 @@
   shown that way. Two towns that would both be shown by the same address are refused.
 - A region isn't named if it has just one child, if no form of its name is unambiguous, or if its
   name doesn't fit on a line. Its contents are shown instead.
-- A name is refused if it's empty, has a space or an invisible character, or starts with a mark.
+- A name is refused if it's empty, has a space or an invisible character, or starts with an accent,
+  a voicing mark or a mark for a change.
 
 **Pages**
 - Places with the same intensity are in the order of the caller's hierarchy.

@@ -77,6 +77,8 @@ test "a name that wouldn't read as one name is refused" {
     "森\u{0}",
     "森\u{200b}町",
     "\u{3099}森",
+    "ﾞ森",
+    "゜森",
     "\u{3164}",
     "\u{2800}",
     "森\u{2800}町",

@@ -10,8 +10,17 @@ import ./hierarchy { Node }
 pub fn is_valid_name(name: Str) -> Bool {
   chars = name.char_list()
   first = chars.first() else return false
-  if unicode.char_width(first) == 0 or looks_marked(name) { return false }
+  if unicode.char_width(first) == 0 or starts_with_accent(name) or looks_marked(name) {
+    return false
+  }
+
   chars.all(c => is_visible(c) or is_variation_selector(c))
+}
+
+// An accent or a voicing mark would read as part of the name in front, even if it has its own cell.
+fn starts_with_accent(name: Str) -> Bool {
+  reading_key(name).char_list().first() is some(first)
+    and unicode.category(first) is :nonspacing_mark | :spacing_mark | :enclosing_mark
 }
 
 fn looks_marked(name: Str) -> Bool {
@@ -34,15 +43,25 @@ fn is_blank(c: Char) -> Bool { Int(c) is 0x2800 | 0x13441 | 0x13442 | 0x16fe4 | 
 fn is_variation_selector(c: Char) -> Bool { Int(c) is 0xfe00..=0xfe0f | 0xe0100..=0xe01ef }
 
 // Returns a key that's the same for names that a viewer would read as the same, such as ニセコ町
-// and ﾆｾｺ町, or 鎌ケ谷市 and 鎌ヶ谷市.
+// and ﾆｾｺ町, or 鎌ケ谷市 and 鎌ヶ谷市. The key of valid names joined together is their keys joined.
 pub fn reading_key(name: Str) -> Text {
   var plain = ""
   for c in name.chars {
-    if not is_variation_selector(c) { plain.push_char(c) }
+    if not is_variation_selector(c) { plain.push_char(usual_form(c)) }
   }
 
-  // ヶ is replaced first, since normalizing joins a voicing mark to ケ but not to ヶ.
-  unicode.nfkc(plain.replace("ヶ", "ケ"))
+  unicode.nfkd(plain)
+}
+
+// These are the forms that normalizing doesn't bring together. It puts a space before a full-width
+// voicing mark, but not before a half-width one.
+fn usual_form(c: Char) -> Char {
+  match c {
+    'ヶ' => 'ケ'
+    '゛' => '\u{3099}'
+    '゜' => '\u{309a}'
+    else => c
+  }
 }
 
 // Which ground a text could refer to. A region with just one child is the same ground as that

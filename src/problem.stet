@@ -6,7 +6,8 @@ pub type PlaceProblem =
   | unknown_parent(Int)
   // Following the place's parents never reaches the top.
   | parent_cycle(Int)
-  // The name is empty, has a space or an invisible character, or starts with a mark for a change.
+  // The name is empty, has a space or an invisible character, or starts with an accent, a voicing
+  // mark or a mark for a change.
   | bad_name(Int)
   // Not even the names of its regions tell this town apart from an earlier one.
   | same_name(Int)
