@@ -67,6 +67,20 @@ test "towns that nothing tells apart are refused" {
   expect labels(["甲/県森町", "甲県/森町", "乙/県森町", "乙/森町"]) fails :same_name(3)
 }
 
+test "a town whose whole address could mean another place is refused" {
+  expect labels(["府中市", "広島県/府中市"]) fails :same_name(0)
+  expect labels(["北海道/泊村", "北海道/根室/泊村"]) fails :same_name(1)
+  expect labels(["大島", "東京都/大島/元町", "東京都/大島/岡田"]) fails :same_name(0)
+  expect labels(["神奈川県/東部/緑区", "神奈川県/東部/横浜市/緑区"]) fails :same_name(2)
+}
+
+test "a region whose whole address could mean another place is never named" {
+  expect labels([
+    "甲県/北部/山地/一町", "甲県/北部/山地/二町", "甲県/北部/東郡/山地/三町",
+    "甲県/北部/東郡/山地/四町",
+  ]) == ["北部", "一町", "二町", "東郡山地", "三町", "四町"]
+}
+
 test "a name that wouldn't read as one name is refused" {
   name = each(
     "",
