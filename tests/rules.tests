@@ -256,18 +256,26 @@ fn Quake.forms_of(self, code: Int) -> List<Text> {
   forms
 }
 
-// A viewer could take a label for any place that has it as its name, alone or after its regions.
+// A place's name after each choice of its regions, since people leave any of them out.
+fn Quake.short_addresses(self, code: Int) -> List<Text> {
+  var addresses: List<Text> = [@place(code).name]
+  for region in @regions_around(code) {
+    addresses.append(addresses.map(inner => @place(region).name + inner))
+  }
+
+  addresses
+}
+
+// Returns the places that a viewer could take a label for.
 fn Quake.meanings_of(self, label: Str) -> List<Place> {
   wanted = reading(label)
-  @places.filter(place => @forms_of(place.code).any(form => reading(form) == wanted))
+  namesakes = @places.filter(place => wanted.ends_with(reading(place.name)))
+  namesakes.filter(place => @short_addresses(place.code).any(form => reading(form) == wanted))
 }
 
 fn expect_one_meaning(label: Str, code: Int, quake: Quake) {
   fits = quake.meanings_of(label)
   expect fits.any(place => place.code == code)
-
-  // A town's whole address is the most that can be said.
-  if label == quake.address(code) and quake.towns().has(code) { return }
   expect fits.all(place => quake.towns_in(place.code) == quake.towns_in(code))
 }
 
@@ -289,15 +297,14 @@ fn Quake.children_of(self, parent: Int?) -> List<Int> {
   @places.filter(place => place.parent == parent).map(place => place.code)
 }
 
-// Returns none for a region that's never named.
+// Returns none for a region that's never named, or a town that can't be.
 fn Quake.label_of(self, code: Int) -> Text? {
-  child_count = @children_of(code).size
-  if child_count == 1 { return none }
+  if @children_of(code).size == 1 { return none }
   for form in @forms_of(code) {
     if @meanings_of(form).all(other => @towns_in(other.code) == @towns_in(code)) { return form }
   }
 
-  if child_count == 0 { @address(code) } else { none }
+  none
 }
 
 data Name { place: Int, text: Text }
@@ -400,26 +407,44 @@ fn checked_bulletin(atlas: Atlas, quake: Quake, screen: Screen, aired: Aired?) -
   bulletin
 }
 
-// Returns none if the places were rightly refused.
-fn checked_atlas(quake: Quake) -> Atlas? {
-  labels = quake.places.filter_map(place => quake.label_of(place.code)).map(label => reading(label))
-  atlas = Atlas.new(quake.places) catch problem {
-    :same_name(town) = problem else panic("good places were refused: {problem}")
-    address = reading(quake.address(town))
-    expect quake.towns().any(other => other != town and reading(quake.address(other)) == address)
-    expect labels.count(label => label == address) > 1
-    return none
-  }
+// Makes an atlas as a caller would, who renames each town that's refused and tries again.
+fn checked_atlas(edit quake: Quake) -> Atlas {
+  loop {
+    unclear = quake.towns().filter(town => quake.label_of(town) is none)
+    atlas = Atlas.new(quake.places) catch problem {
+      :same_name(town) = problem else panic("good places were refused: {problem}")
+      expect unclear.has(town)
+      for edit place in quake.places {
+        if place.code == town { place.name = "第{town}{place.name}" }
+      }
 
-  expect Set.of(labels).size == labels.size
-  expect captions.safe_width(atlas) == quake.safe_width()
-  atlas
+      continue
+    }
+
+    expect unclear.is_empty()
+    for area in atlas.areas { expect_one_meaning(area.label, area.code, quake) }
+    expect Set.of(atlas.areas.map(area => reading(area.label))).size == atlas.areas.size
+    expect captions.safe_width(atlas) == quake.safe_width()
+    return atlas
+  }
+}
+
+test "every name in an atlas means one place" (seed: u32) {
+  var rng = random.new(seed)
+  for _ in 0..20 {
+    var quake = Quake { places: random_places(edit rng, true) }
+    atlas = checked_atlas(edit quake)
+    for place in quake.places {
+      area = atlas.areas.first_where(area => area.code == place.code)
+      expect area?.label == quake.label_of(place.code)
+    }
+  }
 }
 
 test "a series of bulletins keeps every rule" (seed: u32, may_share_names: Bool) {
   var rng = random.new(seed)
   var quake = Quake { places: random_places(edit rng, may_share_names) }
-  atlas = checked_atlas(quake) else return
+  atlas = checked_atlas(edit quake)
   var aired: Aired? = none
   for _ in 0..5 {
     quake.add_news(edit rng)
@@ -445,7 +470,7 @@ test "a bulletin can follow one from another atlas" (seed: u32, may_share_names:
   for _ in 0..5 {
     quake.add_news(edit rng)
     quake.revise_places(edit rng)
-    atlas = checked_atlas(quake) else continue
+    atlas = checked_atlas(edit quake)
     screen = random_screen(edit rng, quake.safe_width())
 
     // If the previous bulletin is refused, the caller starts again without it.
