@@ -31,8 +31,10 @@
   outermost region that settles it in front, as in 広島県府中市, or all its regions if no one does.
 - Names count as shared if they differ only in character width, Unicode form, a variation selector,
   or ヶ for ケ.
-- A town that even its whole address doesn't settle is shown by that address, and no other place is
-  shown that way. Two towns that would both be shown by the same address are refused.
+- A text could mean any place whose name it ends in, if the rest is some of that place's regions, in
+  order. So 北海道泊村 could mean 北海道/根室/泊村.
+- A list of places is refused if even a town's whole address could mean a place with other towns.
+  The caller then gives that town a region of its own, or another name.
 - A region isn't named if it has just one child, if no form of its name is unambiguous, or if its
   name doesn't fit on a line. Its contents are shown instead.
 - A name is refused if it's empty, has a space or an invisible character, or starts with an accent,

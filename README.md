@@ -103,14 +103,14 @@ Proved, about what's refused:
 - On any screen, a failure names a real fault. A screen is called too narrow only for a town that
   has to be shown, and that doesn't fit with its mark.
 - A list of places is refused if it isn't a tree or has a bad name. Otherwise it's refused only if
-  two places can be written so that they read alike.
+  a town's whole address could mean another place.
 
 It's also proved that making an atlas or a bulletin always ends, and can't panic unless memory runs
 out. The proofs start once C's arguments have been read, and they trust Stet's own libraries.
 
 Only tested, by examples and against a plain model on random earthquakes, screens and atlases:
 - Names are unambiguous: which names read alike, which region goes in front, and which clashes are
-  refused. That no two names read alike is also checked whenever an atlas is made.
+  refused.
 - Places with the same intensity are in the order of your hierarchy.
 - The largest region that fits is used, even for towns that wouldn't fit by themselves, and lines
   and pages are filled.

@@ -43,14 +43,21 @@ pub spec fn is_label_of(label: [u8], code: Int, places: [Place]) -> Bool {
   }
 }
 
-// Whether some way of writing one place reads the same as some way of writing another.
-spec fn can_read_alike(one: Int, other: Int, places: [Place]) -> Bool {
-  any label: Text {
-    any other_label: Text {
-      is_label_of(label, one, places)
-        and is_label_of(other_label, other, places)
-        and names.reading_key(label) == names.reading_key(other_label)
+// Whether a text is a place's name after the names of all its regions.
+spec fn is_address_of(text: [u8], code: Int, places: [Place]) -> Bool {
+  any place in places {
+    place.code == code and any outer_names: List<Text> {
+      hierarchy.are_outer_names(outer_names, code, places)
+        and text == names.address_of(place.name, outer_names)
     }
+  }
+}
+
+// Whether a viewer could take a text for this place.
+spec fn could_mean(text: Str, place: Place, places: [Place]) -> Bool {
+  any outer_names: List<Text> {
+    hierarchy.are_outer_names(outer_names, place.code, places)
+      and names.reads_as(text, place.name, outer_names)
   }
 }
 
@@ -84,7 +91,10 @@ export fn Atlas.new(places: [Place]) -> Atlas fails PlaceProblem {
       :bad_name(code) => any place in places {
         place.code == code and not names.is_valid_name(place.name)
       }
-      :same_name(code) => any other: Int { other != code and can_read_alike(code, other, places) }
+      :same_name(code) => hierarchy.is_town(code, places) and any address: Text {
+        is_address_of(address, code, places)
+          and any other in places { other.code != code and could_mean(address, other, places) }
+      }
       else => hierarchy.has_fault(places, problem)
     }
   }
@@ -99,7 +109,7 @@ export fn Atlas.new(places: [Place]) -> Atlas fails PlaceProblem {
 
   nodes = hierarchy.arrange(places)
   glossary = Glossary.new(nodes)
-  var areas = List<Area>(), towns = Set<Int>(), label_keys = Set<Text>()
+  var areas = List<Area>(), towns = Set<Int>()
   for at, node in nodes {
     invariant every area in areas { area.towns.size >= 1 and is_from_places(area, places) }
 
@@ -107,32 +117,20 @@ export fn Atlas.new(places: [Place]) -> Atlas fails PlaceProblem {
       if hierarchy.is_town(done.code, places) { towns.has(done.code) }
     }
 
-    invariant every key in label_keys {
-      any area in areas { names.reading_key(area.label) == key }
+    // A region's only child says the same thing more precisely.
+    if node.child_count == 1 { continue }
+
+    // A region can be shown by its contents, but a town has no other way onto the screen.
+    label = glossary.clear_name(node) else {
+      if node.towns == [node.code] { fail :same_name(node.code) }
+      continue
     }
 
-    invariant every area in areas {
-      any done in nodes[..at] { done.code == area.code }
-    }
-
-    label = label_for(node, glossary) else continue
     prove is_label_of(label, node.code, places)
-    if not label_keys.add(names.reading_key(label)) { fail :same_name(node.code) }
     prove if node.towns == [node.code] { node.towns.count_of(node.code) == 1 }
     if node.towns == [node.code] { towns.add(node.code) }
     areas.push(Area { code: node.code, label, towns: node.towns })
   }
 
   Atlas { areas, towns }
-}
-
-// Returns none for a region that's never named.
-fn label_for(node: Node, glossary: Glossary) -> Text? {
-  match node.child_count {
-    // A town has to be shown somehow. No other place is ever shortened to a town's full name.
-    0 => glossary.clear_name(node) else names.full_name(node)
-    // Its child says the same thing more precisely.
-    1 => none
-    else => glossary.clear_name(node)
-  }
 }

@@ -63,8 +63,8 @@ test "names that only differ in how they're encoded count as shared" {
 }
 
 test "towns that nothing tells apart are refused" {
-  expect labels(["甲県/ニセコ町", "甲県/ﾆｾｺ町"]) fails :same_name(2)
-  expect labels(["甲/県森町", "甲県/森町", "乙/県森町", "乙/森町"]) fails :same_name(3)
+  expect labels(["甲県/ニセコ町", "甲県/ﾆｾｺ町"]) fails :same_name(1)
+  expect labels(["甲/県森町", "甲県/森町", "乙/県森町", "乙/森町"]) fails :same_name(1)
 }
 
 test "a town whose whole address could mean another place is refused" {

@@ -64,53 +64,133 @@ fn usual_form(c: Char) -> Char {
   }
 }
 
-// Which ground a text could refer to. A region with just one child is the same ground as that
-// child, so the two can share a name.
-type Meaning = only(Ground) | several
+// Whether a key is the keys of some of these names, in their order.
+spec fn is_spelled_by(key: [u8], names: [Text]) -> Bool {
+  name = names.last() else return key.is_empty()
+  (others, last) = (names[..names.size - 1], reading_key(name))
+  is_spelled_by(key, others)
+    or (key.ends_with(last) and is_spelled_by(key[..key.size - last.size], others))
+}
 
-// Two places in a tree have the same towns exactly when they have the same first town and as many.
-data Ground { first_town: Int, town_count: Size }
+// Whether a text reads as a name after those of any of its regions, since people leave some out.
+pub spec fn reads_as(text: Str, name: Str, outer_names: [Text]) -> Bool {
+  (key, last) = (reading_key(text), reading_key(name))
+  key.bytes.ends_with(last) and is_spelled_by(key.bytes[..key.size - last.size], outer_names)
+}
 
-// What each way of writing each place could mean.
-pub type Glossary { meanings: Map<Text, Meaning> }
+fn could_mean(text: Str, node: Node) -> Bool {
+  claim result == reads_as(text, node.name, node.outer_names)
+
+  key = reading_key(text)
+  front = key.bytes.strip_suffix(reading_key(node.name)) else return false
+
+  // Whether the regions so far can spell the beginning of `front` that has each size.
+  var spelled = List.filled_by(front.size + 1, size => size == 0)
+  for done, outer_name in node.outer_names {
+    invariant spelled.size == front.size + 1 and every size, is_spelled in spelled {
+      is_spelled == is_spelled_by(front[..size], node.outer_names[..done])
+    }
+
+    outer = reading_key(outer_name)
+    spelled = List.filled_by(front.size + 1, size => {
+      spelled[size] or (front[..size].ends_with(outer) and spelled[size - outer.size])
+    })
+  }
+
+  spelled[front.size]
+}
+
+// Finds the places that a text could mean, without trying them all. Any way of writing a place is
+// its name alone, or ends in one of its regions and its name.
+pub type Glossary { pub readonly nodes: [Node], by_name: Index, by_region_and_name: Index }
+  claim is_within(@by_name, @nodes) and is_within(@by_region_and_name, @nodes)
+
+// The positions in `nodes` for each key.
+type Index = Map<List<u8>, List<Size>>
+
+spec fn is_within(index: Index, nodes: [Node]) -> Bool {
+  every _, listed in index {
+    every at in listed { at < nodes.size }
+  }
+}
 
 pub fn Glossary.new(nodes: [Node]) -> Glossary {
-  proved require every node in nodes { node.towns.size >= 1 }
+  claim result.nodes == nodes
 
-  var meanings = Map<Text, Meaning>()
-  for node in nodes {
-    first_town = node.towns.first() else panic("every place has a town")
-    meaning = Meaning.only(Ground { first_town, town_count: node.towns.size })
-    for text in ways_to_write(node) {
-      edit known = meanings.get_or_insert(reading_key(text), meaning)
-      if known != meaning { known = :several }
+  var by_name = Index(), by_region_and_name = Index()
+  for at, node in nodes {
+    name = reading_key(node.name)
+    add(edit by_name, name, at)
+    for outer_name in node.outer_names {
+      add(edit by_region_and_name, reading_key(outer_name) + name, at)
     }
   }
 
-  Glossary { meanings }
+  Glossary { nodes, by_name, by_region_and_name }
+}
+
+// A place is listed once, even if several of its regions have the same name.
+fn add(edit index: Index, key: [u8], at: Size) {
+  edit listed = index.get_or_insert(key, [])
+  if listed.last() != at { listed.push(at) }
+}
+
+// Whether a text could mean a place with other towns than these. A region with just one child has
+// that child's towns, so the two can share a name.
+pub spec fn Glossary.is_misleading(self, text: Str, towns: [Int]) -> Bool {
+  any node in @nodes {
+    node.towns != towns and reads_as(text, node.name, node.outer_names)
+  }
+}
+
+fn Glossary.could_mislead(self, text: Str, towns: [Int]) -> Bool {
+  claim if result { @is_misleading(text, towns) }
+
+  key = reading_key(text)
+  if @has_rival(@by_name, key, text, towns) { return true }
+  for start in 0..key.size {
+    if @has_rival(@by_region_and_name, key.bytes[start..], text, towns) { return true }
+  }
+
+  false
+}
+
+fn Glossary.has_rival(self, index: Index, key: [u8], text: Str, towns: [Int]) -> Bool {
+  proved require is_within(index, @nodes)
+
+  listed = index.get(key) else return false
+  listed.any(at => @nodes[at].towns != towns and could_mean(text, @nodes[at]))
+}
+
+// A name after the names of all its regions.
+pub spec fn address_of(name: [u8], outer_names: [Text]) -> [u8] {
+  outer_names.flat_map(outer_name => outer_name.bytes) + name
 }
 
 // Whether a text is a whole name, after the whole names of none, one or all of its regions.
 pub spec fn is_form_of(text: [u8], name: [u8], outer_names: [Text]) -> Bool {
   text == name
     or (any outer_name in outer_names { text == outer_name.bytes + name })
-    or text == outer_names.flat_map(outer_name => outer_name.bytes) + name
+    or text == address_of(name, outer_names)
 }
 
-// Returns the first way of writing a place that couldn't be a way of writing any other.
+// Returns the first way of writing a place that couldn't mean any other.
 pub fn Glossary.clear_name(self, node: Node) -> Text? {
   claim if result is some(text) { is_form_of(text, node.name, node.outer_names) }
+  claim result is not none or any address: Text {
+    address.bytes == address_of(node.name, node.outer_names) and @is_misleading(address, node.towns)
+  }
 
   for text in ways_to_write(node) {
-    if @meanings.get(reading_key(text)) is some(:only(_)) { return text }
+    if not @could_mislead(text, node.towns) { return text }
   }
 
   none
 }
 
 // Returns a place's name after those of all its regions, as in an address.
-pub fn full_name(node: Node) -> Text {
-  claim result.bytes == node.outer_names.flat_map(outer_name => outer_name.bytes) + node.name.bytes
+fn full_name(node: Node) -> Text {
+  claim result.bytes == address_of(node.name, node.outer_names)
 
   node.outer_names.join("") + node.name
 }
@@ -119,6 +199,7 @@ pub fn full_name(node: Node) -> Text {
 // know where a prefecture is.
 fn ways_to_write(node: Node) -> List<Text> {
   claim every text in result { is_form_of(text, node.name, node.outer_names) }
+  claim any text in result { text.bytes == address_of(node.name, node.outer_names) }
 
   var ways: List<Text> = [node.name]
   for outer_name in node.outer_names { ways.push(outer_name + node.name) }

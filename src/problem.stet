@@ -9,7 +9,7 @@ pub type PlaceProblem =
   // The name is empty, has a space or an invisible character, or starts with an accent, a voicing
   // mark or a mark for a change.
   | bad_name(Int)
-  // Not even the names of its regions tell this town apart from an earlier one.
+  // Not even the names of its regions tell this town apart from some other place.
   | same_name(Int)
 
 PlaceProblem is Shown {
@@ -19,7 +19,7 @@ PlaceProblem is Shown {
       :unknown_parent(code) => "the parent of place {code} isn't in the list"
       :parent_cycle(code) => "the parents of place {code} go round in a circle"
       :bad_name(code) => "the name of place {code} is empty, or has a character that isn't allowed"
-      :same_name(code) => "town {code} can't be told apart from another by its name and regions"
+      :same_name(code) => "even with its regions, the name of town {code} could mean another place"
     }
   }
 }

@@ -35,6 +35,9 @@ refused "not an intensity: 5" 'report 1 17204 5\n' demo/places.txt 40 4
 printf '1 2 輪島市\n' > $out/orphan.txt
 refused "the parent of place 1 isn't in the list" '' $out/orphan.txt 40 4
 
+printf '1 - 北海道\n2 1 泊村\n3 1 根室\n4 3 泊村\n' > $out/unclear.txt
+refused "the name of town 2 could mean another place" '' $out/unclear.txt 40 4
+
 printf '1 - \227\326\223\207\n' > $out/shift_jis.txt
 refused "UTF-8" '' $out/shift_jis.txt 40 4
 
