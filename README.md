@@ -91,6 +91,8 @@ Proved, for every bulletin that's returned:
   `entries`. What hasn't changed has no mark, and nor has anything in a first bulletin.
 - After its mark, a name is the whole name that you gave the place, with the names of none, one or
   all of its regions in front.
+- A name is unambiguous. No place with other towns reads the same, whichever of its regions you put
+  in front of it.
 - Each line is a margin and whole names, so no name is cut, and each name is under its own
   intensity's heading on the same page.
 - Every line fits the width, and every page the height. NOTES.md says how cells are counted.
@@ -109,8 +111,7 @@ It's also proved that making an atlas or a bulletin always ends, and can't panic
 out. The proofs start once C's arguments have been read, and they trust Stet's own libraries.
 
 Only tested, by examples and against a plain model on random earthquakes, screens and atlases:
-- Names are unambiguous: which names read alike, which region goes in front, and which clashes are
-  refused.
+- Which characters read alike, as ﾆｾｺ and ニセコ do, and which region goes in front of a shared name.
 - Places with the same intensity are in the order of your hierarchy.
 - The largest region that fits is used, even for towns that wouldn't fit by themselves, and lines
   and pages are filled.

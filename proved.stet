@@ -36,4 +36,15 @@ pub proof fn pages_are_true_to_the_places(
       }
     }
   }
+
+  // Whichever place a viewer takes a name for, it has just the towns that the entry has.
+  claim if Atlas.new(places) returns atlas
+      and captions.compose(atlas, reports, corrections, screen, previous) returns bulletin {
+    every entry in bulletin.entries() {
+      any label: Text {
+        entry.text.bytes == bulletins.mark(entry.change).bytes + label.bytes
+          and atlases.is_unambiguous(label, entry.towns, places)
+      }
+    }
+  }
 }

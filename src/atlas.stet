@@ -61,6 +61,13 @@ spec fn could_mean(text: Str, place: Place, places: [Place]) -> Bool {
   }
 }
 
+// Whether every place that a viewer could take a label for has just these towns.
+pub spec fn is_unambiguous(label: Str, towns: [Int], places: [Place]) -> Bool {
+  every place in places {
+    if could_mean(label, place, places) { hierarchy.are_towns_of(towns, place.code, places) }
+  }
+}
+
 pub spec fn is_from_places(area: Area, places: [Place]) -> Bool {
   hierarchy.are_towns_of(area.towns, area.code, places)
     and is_label_of(area.label, area.code, places)
@@ -78,6 +85,11 @@ export fn Atlas.new(places: [Place]) -> Atlas fails PlaceProblem {
   // Each area has its place's whole name, and exactly the towns that the list puts inside it.
   claim if succeeds {
     every area in result.areas { is_from_places(area, places) }
+  }
+
+  // Whichever place a viewer takes a name for, it has the same towns.
+  claim if succeeds {
+    every area in result.areas { is_unambiguous(area.label, area.towns, places) }
   }
 
   // A list that isn't a tree or has a bad name is refused, and a refusal names a real fault.
@@ -112,6 +124,7 @@ export fn Atlas.new(places: [Place]) -> Atlas fails PlaceProblem {
   var areas = List<Area>(), towns = Set<Int>()
   for at, node in nodes {
     invariant every area in areas { area.towns.size >= 1 and is_from_places(area, places) }
+    invariant every area in areas { is_unambiguous(area.label, area.towns, places) }
 
     invariant every done in nodes[..at] {
       if hierarchy.is_town(done.code, places) { towns.has(done.code) }
@@ -127,10 +140,36 @@ export fn Atlas.new(places: [Place]) -> Atlas fails PlaceProblem {
     }
 
     prove is_label_of(label, node.code, places)
+    proof clear_label_is_unambiguous(label, node.towns, glossary, places)
     prove if node.towns == [node.code] { node.towns.count_of(node.code) == 1 }
     if node.towns == [node.code] { towns.add(node.code) }
     areas.push(Area { code: node.code, label, towns: node.towns })
   }
 
   Atlas { areas, towns }
+}
+
+// The glossary judges a label by the nodes, and they say just what the caller's list does.
+proof fn clear_label_is_unambiguous(label: Str, towns: [Int], glossary: Glossary, places: [Place]) {
+  require not glossary.is_misleading(label, towns), hierarchy.has_distinct_codes(places)
+  require every place in places {
+    any node in glossary.nodes { node.code == place.code }
+  }
+
+  require every node in glossary.nodes {
+    hierarchy.has_listed_names(node, places)
+      and hierarchy.are_towns_of(node.towns, node.code, places)
+  }
+
+  claim is_unambiguous(label, towns, places)
+
+  prove every node in glossary.nodes {
+    every outer_names: List<Text> {
+      if hierarchy.are_outer_names(outer_names, node.code, places) {
+        outer_names == node.outer_names
+      }
+    }
+  } by {
+    hierarchy.outer_names_are_unique(outer_names, node.outer_names, node.code, places)
+  }
 }

@@ -66,6 +66,10 @@ fn usual_form(c: Char) -> Char {
 
 // Whether a key is the keys of some of these names, in their order.
 spec fn is_spelled_by(key: [u8], names: [Text]) -> Bool {
+  claim not result or key.is_empty() or any name in names {
+    reading_key(name).size > 0 and key.ends_with(reading_key(name))
+  }
+
   name = names.last() else return key.is_empty()
   (others, last) = (names[..names.size - 1], reading_key(name))
   is_spelled_by(key, others)
@@ -104,6 +108,7 @@ fn could_mean(text: Str, node: Node) -> Bool {
 // its name alone, or ends in one of its regions and its name.
 pub type Glossary { pub readonly nodes: [Node], by_name: Index, by_region_and_name: Index }
   claim is_within(@by_name, @nodes) and is_within(@by_region_and_name, @nodes)
+  claim every at, node in @nodes { is_indexed(at, node, @by_name, @by_region_and_name) }
 
 // The positions in `nodes` for each key.
 type Index = Map<List<u8>, List<Size>>
@@ -114,14 +119,35 @@ spec fn is_within(index: Index, nodes: [Node]) -> Bool {
   }
 }
 
+spec fn lists(index: Index, key: [u8], at: Int) -> Bool {
+  index.get(key) is some(listed) and any each in listed { each == at }
+}
+
+spec fn is_indexed(at: Int, node: Node, by_name: Index, by_region_and_name: Index) -> Bool {
+  name = reading_key(node.name).bytes
+  lists(by_name, name, at) and every outer_name in node.outer_names {
+    lists(by_region_and_name, reading_key(outer_name).bytes + name, at)
+  }
+}
+
 pub fn Glossary.new(nodes: [Node]) -> Glossary {
   claim result.nodes == nodes
 
   var by_name = Index(), by_region_and_name = Index()
   for at, node in nodes {
+    invariant every done, earlier in nodes[..at] {
+      is_indexed(done, earlier, by_name, by_region_and_name)
+    }
+
     name = reading_key(node.name)
     add(edit by_name, name, at)
-    for outer_name in node.outer_names {
+    spec before = by_region_and_name
+    for count, outer_name in node.outer_names {
+      invariant is_kept(before, by_region_and_name)
+      invariant every done in node.outer_names[..count] {
+        lists(by_region_and_name, reading_key(done).bytes + name.bytes, at)
+      }
+
       add(edit by_region_and_name, reading_key(outer_name) + name, at)
     }
   }
@@ -129,8 +155,16 @@ pub fn Glossary.new(nodes: [Node]) -> Glossary {
   Glossary { nodes, by_name, by_region_and_name }
 }
 
+spec fn is_kept(before: Index, after: Index) -> Bool {
+  every key, listed in before {
+    every at in listed { lists(after, key, at) }
+  }
+}
+
 // A place is listed once, even if several of its regions have the same name.
 fn add(edit index: Index, key: [u8], at: Size) {
+  claim lists(index, key, at) and is_kept(old index, index)
+
   edit listed = index.get_or_insert(key, [])
   if listed.last() != at { listed.push(at) }
 }
@@ -144,15 +178,46 @@ pub spec fn Glossary.is_misleading(self, text: Str, towns: [Int]) -> Bool {
 }
 
 fn Glossary.could_mislead(self, text: Str, towns: [Int]) -> Bool {
-  claim if result { @is_misleading(text, towns) }
+  claim result == @is_misleading(text, towns)
 
   key = reading_key(text)
   if @has_rival(@by_name, key, text, towns) { return true }
   for start in 0..key.size {
+    invariant every done in 0..start {
+      not @has_rival(@by_region_and_name, key.bytes[done..], text, towns)
+    }
+
     if @has_rival(@by_region_and_name, key.bytes[start..], text, towns) { return true }
   }
 
+  // The lookups above tried every place that the text could mean.
+  prove every at, node in @nodes {
+    node.towns == towns or not reads_as(text, node.name, node.outer_names)
+  } by {
+    is_found(text, at, node, @by_name, @by_region_and_name)
+  }
+
   false
+}
+
+proof fn is_found(text: Str, at: Int, node: Node, by_name: Index, by_region_and_name: Index) {
+  require is_indexed(at, node, by_name, by_region_and_name)
+
+  spec key = reading_key(text).bytes
+  claim if reads_as(text, node.name, node.outer_names) {
+    lists(by_name, key, at)
+      or any start in 0..key.size { lists(by_region_and_name, key[start..], at) }
+  }
+
+  name = reading_key(node.name).bytes
+  if reads_as(text, node.name, node.outer_names) and key.size > name.size {
+    prove any outer_name in node.outer_names {
+      outer = reading_key(outer_name).bytes
+      outer.size > 0
+        and outer.size + name.size <= key.size
+        and key[key.size - name.size - outer.size..] == outer + name
+    }
+  }
 }
 
 fn Glossary.has_rival(self, index: Index, key: [u8], text: Str, towns: [Int]) -> Bool {
@@ -176,7 +241,10 @@ pub spec fn is_form_of(text: [u8], name: [u8], outer_names: [Text]) -> Bool {
 
 // Returns the first way of writing a place that couldn't mean any other.
 pub fn Glossary.clear_name(self, node: Node) -> Text? {
-  claim if result is some(text) { is_form_of(text, node.name, node.outer_names) }
+  claim if result is some(text) {
+    is_form_of(text, node.name, node.outer_names) and not @is_misleading(text, node.towns)
+  }
+
   claim result is not none or any address: Text {
     address.bytes == address_of(node.name, node.outer_names) and @is_misleading(address, node.towns)
   }

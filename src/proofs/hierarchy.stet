@@ -407,3 +407,38 @@ proof fn walk_ends(places: [Place], visited: [Place], nodes: [Node]) {
     holds_a_town(places, visited, at, node.code)
   }
 }
+
+// Once a place's parents have run out, going further finds nothing.
+proof fn no_ancestor_beyond(code: Int, steps: Int, more: Int, places: [Place]) {
+  require 0 <= steps <= more, ancestor(code, steps, places) is none
+  claim ancestor(code, more, places) is none
+
+  if steps > 0
+      and places.first_where(each => each.code == code) is some(place)
+      and place.parent is some(parent) {
+    no_ancestor_beyond(parent, steps - 1, more - 1, places)
+  }
+}
+
+pub proof fn outer_names_are_unique(one: [Text], other: [Text], code: Int, places: [Place]) {
+  require has_distinct_codes(places)
+  require are_outer_names(one, code, places), are_outer_names(other, code, places)
+  claim one == other
+
+  if one.size < other.size {
+    no_ancestor_beyond(code, one.size + 1, other.size, places)
+    prove any region in places {
+      region.name == other[0] and ancestor(code, other.size, places) == region.code
+    }
+  }
+
+  if other.size < one.size {
+    no_ancestor_beyond(code, other.size + 1, one.size, places)
+    prove any region in places {
+      region.name == one[0] and ancestor(code, one.size, places) == region.code
+    }
+  }
+
+  prove one.size == other.size
+  prove every at in 0..one.size { one[at] == other[at] }
+}
