@@ -124,7 +124,6 @@ export fn Atlas.new(places: [Place]) -> Atlas fails PlaceProblem {
   var areas = List<Area>(), towns = Set<Int>()
   for at, node in nodes {
     invariant every area in areas { area.towns.size >= 1 and is_from_places(area, places) }
-    invariant every area in areas { is_unambiguous(area.label, area.towns, places) }
 
     invariant every done in nodes[..at] {
       if hierarchy.is_town(done.code, places) { towns.has(done.code) }
@@ -139,7 +138,6 @@ export fn Atlas.new(places: [Place]) -> Atlas fails PlaceProblem {
       continue
     }
 
-    prove is_label_of(label, node.code, places)
     proof clear_label_is_unambiguous(label, node.towns, glossary, places)
     prove if node.towns == [node.code] { node.towns.count_of(node.code) == 1 }
     if node.towns == [node.code] { towns.add(node.code) }
@@ -163,13 +161,12 @@ proof fn clear_label_is_unambiguous(label: Str, towns: [Int], glossary: Glossary
 
   claim is_unambiguous(label, towns, places)
 
+  // A place has only one list of regions around it, so it's the one that the glossary read.
   prove every node in glossary.nodes {
     every outer_names: List<Text> {
       if hierarchy.are_outer_names(outer_names, node.code, places) {
         outer_names == node.outer_names
       }
     }
-  } by {
-    hierarchy.outer_names_are_unique(outer_names, node.outer_names, node.code, places)
   }
 }

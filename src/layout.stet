@@ -123,6 +123,7 @@ fn fill_page(entries: [Entry], screen: Screen) -> (Page, Size) {
 
   var lines = List<Line>(), done = 0
   while done < entries.size and lines.size < screen.height {
+    // The lines so far make a good page of just the entries that are done.
     invariant lines.size <= done <= entries.size
       and lines.size <= screen.height
       and (lines.size == 0) == (done == 0)

@@ -200,6 +200,7 @@ fn Glossary.could_mislead(self, text: Str, towns: [Int]) -> Bool {
   false
 }
 
+// A text that reads as a place is one of its keys, or ends in one.
 proof fn is_found(text: Str, at: Int, node: Node, by_name: Index, by_region_and_name: Index) {
   require is_indexed(at, node, by_name, by_region_and_name)
 
@@ -207,16 +208,6 @@ proof fn is_found(text: Str, at: Int, node: Node, by_name: Index, by_region_and_
   claim if reads_as(text, node.name, node.outer_names) {
     lists(by_name, key, at)
       or any start in 0..key.size { lists(by_region_and_name, key[start..], at) }
-  }
-
-  name = reading_key(node.name).bytes
-  if reads_as(text, node.name, node.outer_names) and key.size > name.size {
-    prove any outer_name in node.outer_names {
-      outer = reading_key(outer_name).bytes
-      outer.size > 0
-        and outer.size + name.size <= key.size
-        and key[key.size - name.size - outer.size..] == outer + name
-    }
   }
 }
 

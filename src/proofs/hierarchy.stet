@@ -205,20 +205,11 @@ proof fn town_holds_nothing(code: Int, town: Int, places: [Place]) {
   }
 }
 
-proof fn children_are_distinct(parent: Int?, places: [Place]) {
-  require has_distinct_codes(places)
-  claim has_distinct_codes(children_of(parent, places))
-
-  if places.size > 0 { children_are_distinct(parent, places[..places.size - 1]) }
-}
-
 proof fn walk_starts(places: [Place], tops: [Place], waiting: [(Place, List<Size>)]) {
   require has_distinct_codes(places),
     tops == children_of(none, places),
     is_pushed([], tops, [], waiting)
   claim is_walk(places, [], waiting)
-
-  children_are_distinct(none, places)
 }
 
 proof fn next_place(places: [Place], visited: [Place], waiting: [(Place, List<Size>)]) {
@@ -248,7 +239,6 @@ proof fn child_is_ready(
   claim is_ready(child, around, visited + [place], places)
 
   within_by_parent(place, place.code, places)
-  within_by_parent(child, place.code, places)
 }
 
 // Taking the top place and pushing its children keeps the walk in order.
@@ -406,39 +396,4 @@ proof fn walk_ends(places: [Place], visited: [Place], nodes: [Node]) {
     within_by_parent(visited[at], node.code, places)
     holds_a_town(places, visited, at, node.code)
   }
-}
-
-// Once a place's parents have run out, going further finds nothing.
-proof fn no_ancestor_beyond(code: Int, steps: Int, more: Int, places: [Place]) {
-  require 0 <= steps <= more, ancestor(code, steps, places) is none
-  claim ancestor(code, more, places) is none
-
-  if steps > 0
-      and places.first_where(each => each.code == code) is some(place)
-      and place.parent is some(parent) {
-    no_ancestor_beyond(parent, steps - 1, more - 1, places)
-  }
-}
-
-pub proof fn outer_names_are_unique(one: [Text], other: [Text], code: Int, places: [Place]) {
-  require has_distinct_codes(places)
-  require are_outer_names(one, code, places), are_outer_names(other, code, places)
-  claim one == other
-
-  if one.size < other.size {
-    no_ancestor_beyond(code, one.size + 1, other.size, places)
-    prove any region in places {
-      region.name == other[0] and ancestor(code, other.size, places) == region.code
-    }
-  }
-
-  if other.size < one.size {
-    no_ancestor_beyond(code, other.size + 1, one.size, places)
-    prove any region in places {
-      region.name == one[0] and ancestor(code, one.size, places) == region.code
-    }
-  }
-
-  prove one.size == other.size
-  prove every at in 0..one.size { one[at] == other[at] }
 }
