@@ -100,6 +100,7 @@ test "a name that wouldn't read as one name is refused" {
     "森\u{13442}町",
     "森\u{16fe4}町",
     "森\u{1d159}町",
+    "森\u{fffc}町",
   )
   expect labels(["甲県/{name}"]) fails :bad_name(1)
 }
