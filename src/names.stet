@@ -37,8 +37,11 @@ fn is_visible(c: Char) -> Bool {
 }
 
 // Unicode counts these as letters, marks or symbols, but they're drawn as nothing: the empty
-// Braille pattern, two hieroglyphic blanks, the Khitan filler and the null notehead.
-fn is_blank(c: Char) -> Bool { Int(c) is 0x2800 | 0x13441 | 0x13442 | 0x16fe4 | 0x1d159 }
+// Braille pattern, the stand-in for an object, two hieroglyphic blanks, the Khitan filler and the
+// null notehead.
+fn is_blank(c: Char) -> Bool {
+  Int(c) is 0x2800 | 0xfffc | 0x13441 | 0x13442 | 0x16fe4 | 0x1d159
+}
 
 fn is_variation_selector(c: Char) -> Bool { Int(c) is 0xfe00..=0xfe0f | 0xe0100..=0xe01ef }
 
