@@ -31,6 +31,7 @@ refused "have to be at least 1" 'air\n' demo/places.txt 40 0
 refused "warning: some towns need 24 cells" 'report 1 6323 4\nair\n' demo/places.txt 21 4
 refused "too narrow for the name of town 6323" 'report 1 6323 4\nair\n' demo/places.txt 21 4
 refused "not an intensity: 5" 'report 1 17204 5\n' demo/places.txt 40 4
+refused "zero byte" 'report 1 17205 1\n\000report 2 17204 7\nair\n' demo/places.txt 40 4
 
 printf '1 2 輪島市\n' > $out/orphan.txt
 refused "the parent of place 1 isn't in the list" '' $out/orphan.txt 40 4
