@@ -42,6 +42,7 @@ refused "the name of town 2 could mean another place" '' $out/unclear.txt 40 4
 printf '1 - \227\326\223\207\n' > $out/shift_jis.txt
 refused "UTF-8" '' $out/shift_jis.txt 40 4
 
+python3 -B test/damaged.py $out/caption $out
 python3 -B test/nationwide.py $out/caption $out
 
 # The example in README.md.
