@@ -119,5 +119,5 @@ Only tested, by examples and against a plain model on random earthquakes, screen
 
 Which names are bad is only tested by examples.
 
-test/hosts.sh runs the C caller on the demo, on bad input and on a whole country, and runs the
-example above. It needs cc and python3, and checks memory if there's valgrind.
+test/hosts.sh runs the C caller on the demo, on bad or damaged input and on a whole country, and
+runs the example above. It needs cc and python3, and checks memory if there's valgrind.

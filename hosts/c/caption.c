@@ -43,7 +43,9 @@ static void *grow(void *items, size_t count, size_t item_size) {
 static int read_words(FILE *file, char *words[MAX_WORDS]) {
   static char *line;
   static size_t capacity;
-  while (getline(&line, &capacity, file) >= 0) {
+  for (ssize_t size; (size = getline(&line, &capacity, file)) >= 0;) {
+    // The rest of the line would be lost without a word.
+    if (memchr(line, '\0', (size_t)size)) die("can't read", "a line has a zero byte");
     if (line[0] == '#') continue;
     int count = 0;
     for (char *word = strtok(line, " \t\r\n"); word; word = strtok(NULL, " \t\r\n")) {
