@@ -6,7 +6,21 @@
   region's name to be used.
 - **Should one bad report stop a bulletin?** It does, and the failure says which one, so that the
   caller can leave it out and call again. The other choice was to air a bulletin that silently
-  lacks a town.
+  lacks a town. To leave a report out, the caller has to leave out its corrections too.
+- **Should a station's newer reading replace its older one?** Two different reports with one id stop
+  the bulletin, even if a correction settles that id. So a newer reading has to come as a correction.
+- **Should a town that can't be named clearly stop the atlas?** It does, as 北海道/泊村 does beside
+  北海道/根室/泊村. The other choice was to air 北海道泊村, which could mean either.
+- **Should a long name stop a bulletin on a narrow screen?** Below the safe width it does, even if
+  the town only felt intensity 1 or is being withdrawn, and even if it's the only child of a region
+  whose name would fit. The other choices are to name that region, or to refuse such a screen always.
+- **Should a ward be shown with its city?** 千葉県/千葉市/緑区 airs as 千葉県緑区, which is unambiguous
+  but isn't an address. For 千葉市緑区, the caller has to give the ward that name.
+- **Should names that only look alike count as shared?** ニセコ and 二セコ (with the kanji for two)
+  don't, and nor do 龍ケ崎 and 竜ケ崎, so neither gets a region in front. That would take a table.
+- **Should names be limited to the caption font's characters?** Any visible one is allowed. Six
+  that Unicode calls visible are refused as blank, but a font may have others, or draw one wider
+  than two cells. Only the font's own list of characters could rule that out.
 
 ## Rules that must always hold
 1. Stronger shaking always comes first.

@@ -68,6 +68,8 @@ int main(void) {
 ```
 
 - List every town in the atlas. A region is named when all the towns that the atlas gives it agree.
+- Give intensities by their constants, such as `captions_Intensity_seven`. Those count from 0, so a
+  plain 7 would go on air as 震度６強.
 - Check your width against `captions_safe_width` at start-up. On a narrower screen, a bulletin fails
   if it has a town that doesn't fit.
 - Pass all of an earthquake's reports and corrections each time, and as `previous` the bulletin that
@@ -113,11 +115,12 @@ out. The proofs start once C's arguments have been read, and they trust Stet's o
 Only tested, by examples and against a plain model on random earthquakes, screens and atlases:
 - Which characters read alike, as ﾆｾｺ and ニセコ do, and which region goes in front of a shared name.
 - Places with the same intensity are in the order of your hierarchy.
-- The largest region that fits is used, even for towns that wouldn't fit by themselves, and lines
-  and pages are filled.
+- The largest region that fits is used, even for towns that wouldn't fit by themselves, unless it
+  has just one child or no unambiguous name.
+- Lines and pages are filled.
 - The wording of the headings and the characters of the marks. It's proved that no two are the same.
 
-Which names are bad is only tested by examples.
+Which names are bad is only tested, and a character that's blank in your font may get through.
 
 test/hosts.sh runs the C caller on the demo, on bad or damaged input and on a whole country, and
 runs the example above. It needs cc and python3, and checks memory if there's valgrind.
