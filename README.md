@@ -53,9 +53,10 @@ int main(void) {
 
   captions_Report reports[] = {{.id = 1, .town = 17204, .intensity = captions_Intensity_seven}};
   captions_Screen screen = {.width = 32, .height = 2};
+  captions_Limits limits = {.lowest = {true, captions_Intensity_three}};
   captions_BulletinOrProblem made =
       captions_compose(&atlas.ok, (captions_ReportSlice){reports, 1}, (captions_CorrectionSlice){NULL, 0},
-                       &screen, (captions_BulletinOrNone){.is_some = false});
+                       &screen, (captions_BulletinOrNone){.is_some = false}, &limits);
   captions_drop_Atlas(&atlas.ok);
   if (made.kind != captions_BulletinOrProblem_ok) return refused(captions_explain(&made.failed));
 

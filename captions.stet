@@ -4,24 +4,45 @@
 must only panic explicitly
 
 import ./src/atlas { Atlas }
-import ./src/bulletin { Bulletin, Change, Entry }
+import ./src/bulletin { Bulletin, Change, Entry, strength, times_shown }
 import ./src/changes { History }
 import ./src/condense
 import ./src/layout { Screen }
+import ./src/limits as limiting { Limits }
 import ./src/problem { PlaceProblem, Problem }
 import ./src/reports as reporting { Correction, Intensity, Report }
 import ./src/width { cells_of }
 
-// Whether the previous bulletin gave a town an intensity.
-spec fn was_shown(town: Int, previous: Bulletin?) -> Bool {
-  previous is some(aired) and bulletin.strength_shown(aired.entries(), town) > 0
+// The strength that a town was last shown with, or 0 if it never was, or has been withdrawn since.
+spec fn strength_told(town: Int, previous: Bulletin?) -> Int {
+  if previous is some(aired) { aired.strength_told(town) } else { 0 }
+}
+
+spec fn was_told(town: Int, previous: Bulletin?) -> Bool { strength_told(town, previous) > 0 }
+
+// Whether a town that now has this intensity is overstated, or is strong enough to show.
+spec fn is_due_at(town: Int, intensity: Intensity?, previous: Bulletin?, limits: Limits) -> Bool {
+  strength(intensity) < strength_told(town, previous)
+    or (intensity is not none and strength(intensity) >= strength(limits.lowest))
+}
+
+spec fn is_due(
+  town: Int,
+  reports: [Report],
+  corrections: [Correction],
+  previous: Bulletin?,
+  limits: Limits,
+) -> Bool {
+  any intensity: Intensity? {
+    reporting.reported(town, intensity, reports, corrections)
+      and is_due_at(town, intensity, previous, limits)
+  }
 }
 
 // What has happened to a town that now has this intensity.
 spec fn change_since(previous: Bulletin?, town: Int, intensity: Intensity?) -> Change {
   aired = previous else return :unchanged
-  before = bulletin.strength_shown(aired.entries(), town)
-  changes.change_between(before, bulletin.strength(intensity))
+  changes.change_between(aired.strength_told(town), strength(intensity))
 }
 
 spec fn has_right_change(entry: Entry, previous: Bulletin?) -> Bool {
@@ -39,16 +60,18 @@ spec fn is_too_long(town: Int, change: Change, atlas: Atlas, screen: Screen) -> 
 }
 
 // Makes the pages for one earthquake. Pass all its reports so far, in any order, and all its
-// corrections, oldest first. Changes since `previous` are marked, and with none, nothing is.
+// corrections, oldest first. `previous` is the bulletin that last went on air. Changes from what
+// viewers were told, by it or before it, are marked, and with none, nothing is.
 export fn compose(
   atlas: Atlas,
   reports: [Report],
   corrections: [Correction],
   screen: Screen,
   previous: Bulletin?,
+  limits: Limits = Limits {},
 ) -> Bulletin fails Problem {
   spec is_input_good = reporting.are_sound(atlas.towns, reports, corrections)
-    and (every town: Int { atlas.towns.has(town) or not was_shown(town, previous) })
+    and (every town: Int { atlas.towns.has(town) or not was_told(town, previous) })
     and screen.width >= 1
     and screen.height >= 1
 
@@ -62,11 +85,11 @@ export fn compose(
       :conflicting_reports(id) => reporting.is_conflicting(id, reports)
       :unknown_report(id) => reporting.is_missing(id, reports, corrections)
       :unknown_town(id) => reporting.is_misplaced(id, atlas.towns, reports, corrections)
-      :unknown_previous_town(town) => was_shown(town, previous) and not atlas.towns.has(town)
+      :unknown_previous_town(town) => was_told(town, previous) and not atlas.towns.has(town)
       :empty_screen => screen.width < 1 or screen.height < 1
       :too_narrow(town) => any intensity: Intensity? {
         reporting.reported(town, intensity, reports, corrections)
-          and (intensity is not none or was_shown(town, previous))
+          and is_due_at(town, intensity, previous, limits)
           and is_too_long(town, change_since(previous, town, intensity), atlas, screen)
       }
     }
@@ -84,20 +107,21 @@ export fn compose(
     }
   }
 
-  // No town that reported is left out.
+  // No town that reported the lowest intensity or more is left out.
   claim if succeeds {
     every report in reports {
-      if reporting.corrected(report, corrections) is not none {
+      if reporting.corrected(report, corrections) is some(said)
+          and strength(said) >= strength(limits.lowest) {
         condense.shows(result.entries(), report.town)
       }
     }
   }
 
-  // A town is shown exactly once if it has a report or has just lost it, and otherwise not at all.
+  // A town is shown exactly once if it's due, and otherwise not at all.
   claim if succeeds {
     every town: Int {
-      is_due = reporting.has_report(town, reports, corrections) or was_shown(town, previous)
-      bulletin.times_shown(result.entries(), town) == if is_due { 1 } else { 0 }
+      times_shown(result.entries(), town)
+        == if is_due(town, reports, corrections, previous, limits) { 1 } else { 0 }
     }
   }
 
@@ -111,6 +135,18 @@ export fn compose(
     every entry in result.entries() { has_right_change(entry, previous) }
   }
 
+  // The next bulletin is judged against what viewers saw last, however long ago that was.
+  claim if succeeds {
+    every town: Int {
+      result.strength_told(town)
+        == if times_shown(result.entries(), town) > 0 {
+          bulletin.strength_shown(result.entries(), town)
+        } else {
+          strength_told(town, previous)
+        }
+    }
+  }
+
   // Every page fits the screen, and no name is cut.
   claim if succeeds {
     every page in result.pages { layout.fits(page, screen) and layout.reads_correctly(page) }
@@ -121,14 +157,15 @@ export fn compose(
   claim never panics
 
   now = reporting.by_town(atlas.towns, reports, corrections)
-  before = if previous is some(aired) { changes.shown_by(aired, atlas.towns) } else { now }
-  entries = condense.entries(atlas, History { before, now }, screen.width)
+  before = if previous is some(aired) { changes.told_by(aired, atlas.towns) } else { now }
+  history = History { before, now, lowest: limits.lowest }
+  entries = condense.entries(atlas, history, screen.width)
 
   // A name that doesn't fit is a single town's, and is as wide as its mark and its label together.
   prove every entry in entries {
     if layout.width_alone(entry.text) > screen.width {
       reporting.reported(entry.place, entry.intensity, reports, corrections)
-        and (entry.intensity is not none or was_shown(entry.place, previous))
+        and is_due_at(entry.place, entry.intensity, previous, limits)
         and is_too_long(
           entry.place,
           change_since(previous, entry.place, entry.intensity),
@@ -138,7 +175,7 @@ export fn compose(
     }
   } by {
     prove entry.towns == [entry.place]
-    prove bulletin.times_shown(entries, entry.place) >= 1
+    prove times_shown(entries, entry.place) >= 1
     prove has_right_change(entry, previous)
     prove entry.change == change_since(previous, entry.place, entry.intensity)
     prove every area in atlas.areas {
@@ -149,7 +186,11 @@ export fn compose(
     }
   }
 
-  layout.lay_out(entries, screen)
+  var made = layout.lay_out(entries, screen)
+
+  // A first bulletin is compared with itself, but viewers have been told nothing yet.
+  if previous is not none { made.remembered = history.to_remember(made.towns_shown()) }
+  made
 }
 
 // Returns the width that the atlas's longest town needs when it's marked. Check the screen against

@@ -178,3 +178,54 @@ test "a town that a previous bulletin has twice is compared with the stronger" {
   expect drawn(compose(sample_atlas(), at(:two, [suzu]), [], screen, previous))
     == ["震度２＿＿↓珠洲市"]
 }
+
+// Makes a bulletin on 40 cells by 2 lines.
+fn limited(reports: [Report], limits: Limits, previous: Bulletin? = none) -> Bulletin {
+  compose(sample_atlas(), reports, [], Screen { width: 40, height: 2 }, previous, limits)
+}
+
+const from_four = Limits { lowest: :four }
+
+test "a town below the lowest intensity isn't shown, so it's new later and is never withdrawn" {
+  reports = at(:four, [wajima]) + at(:three, [suzu])
+  first = limited(reports + at(:three, [chofu]), from_four)
+  expect drawn(first) == ["震度４＿＿輪島市"]
+  expect drawn(limited(reports, Limits {}, first)) == ["震度４＿＿輪島市", "震度３＿＿＋珠洲市"]
+}
+
+test "a town that falls below the lowest intensity is shown once more, and can be withdrawn later" {
+  lowered = limited(at(:two, [suzu]), from_four, last_bulletin([at(:four, [suzu])]))
+  expect drawn(lowered) == ["震度２＿＿↓珠洲市"]
+  empty = limited(at(:two, [suzu]), from_four, lowered)
+  expect empty.pages.is_empty()
+  withdrawn = limited([], from_four, empty)
+  expect drawn(withdrawn) == ["取り消し＿珠洲市"]
+  expect limited([], from_four, withdrawn) == Bulletin { pages: [] }
+}
+
+test "a change that viewers never saw doesn't count" {
+  unseen = limited(at(:three, [wajima, suzu]), from_four, last_bulletin([at(:one, [wajima, suzu])]))
+  expect drawn(limited(at(:two, [wajima]) + at(:one, [suzu]), Limits {}, unseen))
+    == ["震度２＿＿↑輪島市", "震度１＿＿珠洲市"]
+}
+
+test "a region is named only if all its towns are due" {
+  both = at(:two, [kanazawa, komatsu])
+  expect drawn(limited(both, from_four, last_bulletin([at(:four, [kanazawa])])))
+    == ["震度２＿＿↓金沢市"]
+  expect drawn(limited(both, from_four, last_bulletin([at(:four, [kanazawa, komatsu])])))
+    == ["震度２＿＿↓石川県加賀"]
+}
+
+test "a town that isn't due can't make a screen too narrow" {
+  reports = at(:four, [suzu]) + at(:three, [fuchu_hiroshima])
+  screen = Screen { width: 16, height: 2 }
+  expect drawn(compose(sample_atlas(), reports, [], screen, none, from_four))
+    == ["震度４＿＿珠洲市"]
+}
+
+test "a told town that the atlas lacks is refused, though the previous bulletin didn't show it" {
+  previous = limited(at(:one, [suzu]), from_four, last_bulletin([at(:one, [suzu])]))
+  screen = Screen { width: 40, height: 2 }
+  expect compose(Atlas.new([]), [], [], screen, previous) fails :unknown_previous_town(suzu)
+}

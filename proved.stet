@@ -5,6 +5,7 @@ import ./src/atlas as atlases { Atlas }
 import ./src/bulletin as bulletins { Bulletin }
 import ./src/hierarchy { Place, is_town, is_within }
 import ./src/layout { Screen }
+import ./src/limits as limiting { Limits }
 import ./src/reports as reporting { Correction, Report }
 
 pub proof fn pages_are_true_to_the_places(
@@ -13,10 +14,11 @@ pub proof fn pages_are_true_to_the_places(
   corrections: [Correction],
   screen: Screen,
   previous: Bulletin?,
+  limits: Limits,
 ) {
   // A viewer anywhere inside a named place is never told of shaking that their town didn't report.
   claim if Atlas.new(places) returns atlas
-      and captions.compose(atlas, reports, corrections, screen, previous) returns bulletin {
+      and captions.compose(atlas, reports, corrections, screen, previous, limits) returns bulletin {
     every entry in bulletin.entries() {
       every town: Int {
         if is_town(town, places) and is_within(town, entry.place, places) {
@@ -28,7 +30,7 @@ pub proof fn pages_are_true_to_the_places(
 
   // An entry has just its place's towns, and its text is a mark and then that place's whole name.
   claim if Atlas.new(places) returns atlas
-      and captions.compose(atlas, reports, corrections, screen, previous) returns bulletin {
+      and captions.compose(atlas, reports, corrections, screen, previous, limits) returns bulletin {
     every entry in bulletin.entries() {
       hierarchy.are_towns_of(entry.towns, entry.place, places) and any label: Text {
         entry.text.bytes == bulletins.mark(entry.change).bytes + label.bytes
@@ -39,7 +41,7 @@ pub proof fn pages_are_true_to_the_places(
 
   // Whichever place a viewer takes a name for, it has just the towns that the entry has.
   claim if Atlas.new(places) returns atlas
-      and captions.compose(atlas, reports, corrections, screen, previous) returns bulletin {
+      and captions.compose(atlas, reports, corrections, screen, previous, limits) returns bulletin {
     every entry in bulletin.entries() {
       any label: Text {
         entry.text.bytes == bulletins.mark(entry.change).bytes + label.bytes

@@ -3,8 +3,16 @@
 import ./reports { Intensity }
 import ./width { cells_of }
 
-// The pages, in the order that they should go on air. There are none if there's nothing to say.
-pub data Bulletin { pages: List<Page> }
+pub data Bulletin {
+  // In the order that they should go on air. There are none if there's nothing to say.
+  pages: List<Page>,
+  // What earlier bulletins told viewers of the towns that aren't on these pages. It isn't for
+  // drawing, but the next bulletin needs it.
+  remembered: List<Told> = [],
+}
+
+// The intensity that a town was last shown with.
+pub data Told { town: Int, intensity: Intensity }
 
 pub data Page { lines: List<Line> }
 
@@ -30,7 +38,7 @@ pub data Entry {
   towns: List<Int>,
 }
 
-// How a place differs from the previous bulletin.
+// How a place differs from what viewers were last told.
 pub type Change =
   | unchanged
   | added
@@ -96,4 +104,29 @@ pub spec fn strength_shown(entries: [Entry], town: Int) -> Int {
   last = entries.last() else return 0
   own = if last.towns.has(town) { strength(last.intensity) } else { 0 }
   max(strength_shown(entries[..entries.size - 1], town), own)
+}
+
+// The greatest strength that's remembered for a town, or 0 if there's none.
+pub spec fn strength_remembered(remembered: [Told], town: Int) -> Int {
+  claim result >= 0
+
+  last = remembered.last() else return 0
+  own = if last.town == town { strength(last.intensity) } else { 0 }
+  max(strength_remembered(remembered[..remembered.size - 1], town), own)
+}
+
+// A town's told strength once this bulletin has aired, or 0 if it has none.
+pub spec fn Bulletin.strength_told(self, town: Int) -> Int {
+  max(strength_shown(@entries(), town), strength_remembered(@remembered, town))
+}
+
+// Returns the towns that the names stand for, including the withdrawn ones.
+pub fn Bulletin.towns_shown(self) -> Set<Int> {
+  claim every town: Int { result.has(town) == (times_shown(@entries(), town) > 0) }
+
+  entries = @pages.flat_map(page => page.lines.flat_map(line => line.entries))
+  var towns = Set<Int>()
+  for entry in entries { towns.extend(entry.towns) }
+
+  towns
 }

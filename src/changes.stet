@@ -1,22 +1,24 @@
-// Compares the towns' intensities with those that the previous bulletin showed.
+// Compares the towns' intensities with those that viewers were last told.
 
-import ./bulletin { Bulletin, Change, Entry, strength, strength_shown }
+import ./bulletin { Bulletin, Change, Entry, Told, strength, strength_remembered, strength_shown }
 import ./problem { Problem }
 import ./reports { Intensity }
 
-// Each town's intensity in the previous bulletin and in this one.
-pub data History { before: Map<Int, Intensity>, now: Map<Int, Intensity> }
+// Each town's intensity as viewers were last told it and as it is now, and the lowest that's news.
+pub data History { before: Map<Int, Intensity>, now: Map<Int, Intensity>, lowest: Intensity? }
 
-// Returns the intensity of each town that a bulletin showed, by its own name or by a region's.
-pub fn shown_by(previous: Bulletin, towns: Set<Int>) -> Map<Int, Intensity> fails Problem {
+// Returns the intensity that each town was last shown with, in this bulletin or an earlier one, by
+// its own name or by a region's.
+pub fn told_by(previous: Bulletin, towns: Set<Int>) -> Map<Int, Intensity> fails Problem {
   claim if succeeds {
-    is_record_of(result, previous.entries()) and every town, _ in result { towns.has(town) }
+    (every town: Int { strength(result.get(town)) == previous.strength_told(town) })
+      and every town, _ in result { towns.has(town) }
   }
 
   claim if fails problem {
     problem is :unknown_previous_town(town)
       and not towns.has(town)
-      and strength_shown(previous.entries(), town) > 0
+      and previous.strength_told(town) > 0
   }
 
   var shown = Map<Int, Intensity>()
@@ -34,6 +36,10 @@ pub fn shown_by(previous: Bulletin, towns: Set<Int>) -> Map<Int, Intensity> fail
         record(edit shown, entry)
       }
     }
+  }
+
+  for told in previous.remembered {
+    reports.keep_strongest(edit shown, told.town, told.intensity)
   }
 
   // Such a town would have to be shown as withdrawn, and there's no name for it.
@@ -58,9 +64,37 @@ fn record(edit shown: Map<Int, Intensity>, entry: Entry) {
   for town in entry.towns { reports.keep_strongest(edit shown, town, intensity) }
 }
 
+// Returns what viewers were told of the towns that aren't shown this time.
+pub fn History.to_remember(self, shown: Set<Int>) -> List<Told> {
+  claim every town: Int {
+    strength_remembered(result, town)
+      == if shown.has(town) { 0 } else { strength(@before.get(town)) }
+  }
+
+  var remembered = List<Told>()
+  for town, intensity in @before {
+    if not shown.has(town) { remembered.push(Told { town, intensity }) }
+  }
+
+  remembered
+}
+
+// Whether viewers were told of stronger shaking than a town now has.
+pub fn History.is_overstated(self, town: Int) -> Bool {
+  before = @before.get(town) else return false
+  now = @now.get(town) else return true
+  Int(now) < Int(before)
+}
+
+// Whether a town should be shown, if there's room.
+pub fn History.is_due(self, town: Int) -> Bool {
+  is_news = @now.get(town) is some(now) and Int(now) >= Int(@lowest else :one)
+  is_news or @is_overstated(town)
+}
+
 // Whether a town goes under this intensity's heading, or for none, among the withdrawn.
 pub fn History.is_listed_at(self, town: Int, intensity: Intensity?) -> Bool {
-  @now.get(town) == intensity and (@now.has(town) or @before.has(town))
+  @now.get(town) == intensity and @is_due(town)
 }
 
 // What happened to a town, given its strength in each bulletin.

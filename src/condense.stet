@@ -41,18 +41,18 @@ pub spec fn shows(entries: [Entry], town: Int) -> Bool {
   any entry in entries { entry.towns.has(town) }
 }
 
-// Returns names for all the towns that have an intensity, strongest first, and then for those that
+// Returns names for the due towns that have an intensity, strongest first, and then for those that
 // were withdrawn. Equals are in the atlas's order. The largest region whose towns all have the same
 // intensity stands for them, if its name fits on a line.
 pub fn entries(atlas: Atlas, history: History, screen_width: Int) -> List<Entry> {
   claim is_strongest_first(result)
   claim every entry in result { is_good_choice(entry, atlas, history, screen_width) }
   claim every town in atlas.towns {
-    if history.now.has(town) { shows(result, town) }
+    if history.now.has(town) and history.is_due(town) { shows(result, town) }
   }
 
   claim every town: Int {
-    is_due = atlas.towns.has(town) and (history.now.has(town) or history.before.has(town))
+    is_due = atlas.towns.has(town) and history.is_due(town)
     times_shown(result, town) == if is_due { 1 } else { 0 }
   }
 
@@ -62,11 +62,12 @@ pub fn entries(atlas: Atlas, history: History, screen_width: Int) -> List<Entry>
       and every entry in chosen { strength(entry.intensity) > at }
     invariant every entry in chosen { is_good_choice(entry, atlas, history, screen_width) }
     invariant every town in atlas.towns {
-      if strength(history.now.get(town)) > at { shows(chosen, town) }
+      if history.is_due(town) and strength(history.now.get(town)) > at { shows(chosen, town) }
     }
 
     invariant every town: Int {
-      is_done = atlas.towns.has(town) and strength(history.now.get(town)) > at
+      is_done =
+        atlas.towns.has(town) and history.is_due(town) and strength(history.now.get(town)) > at
       times_shown(chosen, town) == if is_done { 1 } else { 0 }
     }
 

@@ -31,6 +31,7 @@ refused "have to be at least 1" 'air\n' demo/places.txt 40 0
 refused "warning: some towns need 24 cells" 'report 1 6323 4\nair\n' demo/places.txt 21 4
 refused "too narrow for the name of town 6323" 'report 1 6323 4\nair\n' demo/places.txt 21 4
 refused "not an intensity: 5" 'report 1 17204 5\n' demo/places.txt 40 4
+refused "not an intensity: 6" 'lowest 6\n' demo/places.txt 40 4
 refused "zero byte" 'report 1 17205 1\n\000report 2 17204 7\nair\n' demo/places.txt 40 4
 
 printf '1 2 輪島市\n' > $out/orphan.txt
@@ -42,6 +43,7 @@ refused "the name of town 2 could mean another place" '' $out/unclear.txt 40 4
 printf '1 - \227\326\223\207\n' > $out/shift_jis.txt
 refused "UTF-8" '' $out/shift_jis.txt 40 4
 
+python3 -B test/limits.py $checked $out/caption
 python3 -B test/damaged.py $out/caption $out
 python3 -B test/nationwide.py $out/caption $out
 

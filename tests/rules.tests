@@ -7,6 +7,7 @@ import ../src/atlas { Atlas }
 import ../src/bulletin { Bulletin, Change, Entry }
 import ../src/hierarchy { Place }
 import ../src/layout { Screen }
+import ../src/limits as limiting { Limits }
 import ../src/problem { Problem }
 import ../src/reports { Correction, Intensity, Report }
 
@@ -173,9 +174,35 @@ fn change_between(before: Int, now: Int) -> Change {
   if now > before { :raised } else { :lowered }
 }
 
+// Someone who has watched every bulletin. The model goes by their pages alone.
+data Viewer { seen: List<Bulletin> = [] }
+
+// The level that a town was last shown with.
+fn Viewer.level_of(self, town: Int) -> Int {
+  var told = 0
+  for bulletin in @seen {
+    for page in bulletin.pages {
+      for line in page.lines {
+        if line.entries.any(entry => entry.towns.has(town)) { told = level(line.intensity) }
+      }
+    }
+  }
+
+  told
+}
+
+fn Quake.is_overstated(self, town: Int, viewer: Viewer) -> Bool {
+  @level_of(town) < viewer.level_of(town)
+}
+
+fn Quake.due_towns(self, viewer: Viewer, lowest: Intensity?) -> List<Int> {
+  @towns().filter(town => @is_overstated(town, viewer) or @level_of(town) >= max(1, level(lowest)))
+}
+
 // Returns the change and its mark.
-fn Quake.change_since(self, earlier: Quake, code: Int) -> (Change, Text) {
-  var changes = @towns_in(code).map(town => change_between(earlier.level_of(town), @level_of(town)))
+fn Quake.change_since(self, viewer: Viewer, code: Int) -> (Change, Text) {
+  if viewer.seen.is_empty() { return (:unchanged, "") }
+  var changes = @towns_in(code).map(town => change_between(viewer.level_of(town), @level_of(town)))
   changes.dedup()
   match changes {
     [:unchanged] | [:withdrawn] => (changes[0], "")
@@ -226,16 +253,15 @@ fn expect_good_layout(bulletin: Bulletin, screen: Screen) {
   }
 }
 
-fn expect_true_entries(entries: [Entry], quake: Quake, earlier: Quake) {
-  listed = quake.towns().filter(town => quake.level_of(town) > 0 or earlier.level_of(town) > 0)
-  expect entries.flat_map(entry => entry.towns).sorted() == listed.sorted()
+fn expect_true_entries(entries: [Entry], quake: Quake, viewer: Viewer, due: [Int]) {
+  expect entries.flat_map(entry => entry.towns).sorted() == due.sorted()
 
   for entry in entries {
     expect entry.towns.sorted() == quake.towns_in(entry.place)
     expect entry.towns.all(town => quake.level_of(town) == level(entry.intensity))
     expect entry.intensity is not none or entry.towns == [entry.place]
 
-    (change, mark) = quake.change_since(earlier, entry.place)
+    (change, mark) = quake.change_since(viewer, entry.place)
     expect entry.change == change
     label = entry.text.strip_prefix(mark) else panic("{entry.text} lacks its mark")
     expect label.ends_with(quake.place(entry.place).name)
@@ -279,14 +305,15 @@ fn expect_one_meaning(label: Str, code: Int, quake: Quake) {
   expect fits.all(place => quake.towns_in(place.code) == quake.towns_in(code))
 }
 
-// With no shared names, a region is passed over only if it's too wide, or has just one child.
-fn expect_shortest(entries: [Entry], quake: Quake, earlier: Quake, screen: Screen) {
+// With no shared names, a due region is passed over only if it's too wide, or has just one child.
+fn expect_shortest(entries: [Entry], quake: Quake, viewer: Viewer, due: [Int], screen: Screen) {
   for entry in entries {
-    expect entry.text == quake.change_since(earlier, entry.place).1 + quake.place(entry.place).name
+    expect entry.text == quake.change_since(viewer, entry.place).1 + quake.place(entry.place).name
     if entry.intensity is none { continue }
     for region in quake.regions_around(entry.place) {
-      agrees = quake.towns_in(region).all(town => quake.level_of(town) == level(entry.intensity))
-      text = quake.change_since(earlier, region).1 + quake.place(region).name
+      agrees = quake.towns_in(region)
+        .all(town => due.has(town) and quake.level_of(town) == level(entry.intensity))
+      text = quake.change_since(viewer, region).1 + quake.place(region).name
       has_one_child = quake.places.count(place => place.parent == region) == 1
       expect not agrees or 10 + cells(text) > screen.width or has_one_child
     }
@@ -310,28 +337,30 @@ fn Quake.label_of(self, code: Int) -> Text? {
 data Name { place: Int, text: Text }
 
 // Returns the names that go under one level's heading for a place, or else for its contents.
-fn Quake.names_at(self, wanted: Int, code: Int, earlier: Quake, width: Int) -> List<Name> {
+fn Quake.names_at(
+  self,
+  wanted: Int,
+  code: Int,
+  viewer: Viewer,
+  due: [Int],
+  width: Int,
+) -> List<Name> {
   children = @children_of(code)
-  agrees = @towns_in(code).all(town => @level_of(town) == wanted)
+  agrees = @towns_in(code).all(town => due.has(town) and @level_of(town) == wanted)
   if agrees and @label_of(code) is some(label) {
-    text = @change_since(earlier, code).1 + label
-    is_named = if children.is_empty() {
-      wanted > 0 or earlier.level_of(code) > 0
-    } else {
-      wanted > 0 and 10 + cells(text) <= width
-    }
-
+    text = @change_since(viewer, code).1 + label
+    is_named = children.is_empty() or (wanted > 0 and 10 + cells(text) <= width)
     if is_named { return [Name { place: code, text }] }
   }
 
-  children.flat_map(child => @names_at(wanted, child, earlier, width))
+  children.flat_map(child => @names_at(wanted, child, viewer, due, width))
 }
 
 // Returns all that a bulletin should name, in order.
-fn Quake.names(self, earlier: Quake, width: Int) -> List<Name> {
+fn Quake.names(self, viewer: Viewer, due: [Int], width: Int) -> List<Name> {
   var names = List<Name>()
   for wanted in reverse 0..10 {
-    for top in @children_of(none) { names.append(@names_at(wanted, top, earlier, width)) }
+    for top in @children_of(none) { names.append(@names_at(wanted, top, viewer, due, width)) }
   }
 
   names
@@ -350,7 +379,7 @@ fn random_screen(edit rng: random.Rng, safe_width: Int) -> Screen {
 }
 
 // Returns each reason to refuse a bulletin.
-fn Quake.problems(self, earlier: Quake, screen: Screen) -> List<Problem> {
+fn Quake.problems(self, viewer: Viewer, screen: Screen, limits: Limits) -> List<Problem> {
   var problems = List<Problem>()
   towns = @towns()
   for report in @reports {
@@ -369,41 +398,45 @@ fn Quake.problems(self, earlier: Quake, screen: Screen) -> List<Problem> {
     }
   }
 
-  for town in earlier.towns() {
-    if earlier.level_of(town) > 0 and not towns.has(town) {
+  for town in viewer.seen.flat_map(all_entries).flat_map(entry => entry.towns) {
+    if viewer.level_of(town) > 0 and not towns.has(town) {
       problems.push(:unknown_previous_town(town))
     }
   }
 
-  for name in @names(earlier, screen.width) {
+  for name in @names(viewer, @due_towns(viewer, limits.lowest), screen.width) {
     if 10 + cells(name.text) > screen.width { problems.push(:too_narrow(name.place)) }
   }
 
   problems
 }
 
-// A bulletin that went on air, and what it was made from.
-data Aired { bulletin: Bulletin, quake: Quake }
-
 // Checks one call against the model. Returns none if it was rightly refused.
-fn checked_bulletin(atlas: Atlas, quake: Quake, screen: Screen, aired: Aired?) -> Bulletin? {
-  previous = aired?.bulletin
-  earlier = aired?.quake else quake
-  problems = quake.problems(earlier, screen)
-  bulletin = captions.compose(atlas, quake.reports, quake.corrections, screen, previous) catch e {
+fn checked_bulletin(
+  atlas: Atlas,
+  quake: Quake,
+  screen: Screen,
+  viewer: Viewer,
+  limits: Limits,
+) -> Bulletin? {
+  previous = viewer.seen.last()
+  problems = quake.problems(viewer, screen, limits)
+  (reports, corrections) = (quake.reports, quake.corrections)
+  bulletin = captions.compose(atlas, reports, corrections, screen, previous, limits) catch e {
     expect problems.has(e)
     return none
   }
 
   expect problems.is_empty()
-  expect captions.compose(atlas, quake.reports.reversed(), quake.corrections, screen, previous)
+  expect captions.compose(atlas, reports.reversed(), corrections, screen, previous, limits)
     == bulletin
   expect_good_layout(bulletin, screen)
 
   entries = all_entries(bulletin)
-  expect_true_entries(entries, quake, earlier)
+  due = quake.due_towns(viewer, limits.lowest)
+  expect_true_entries(entries, quake, viewer, due)
   expect entries.map(entry => Name { place: entry.place, text: entry.text })
-    == quake.names(earlier, screen.width)
+    == quake.names(viewer, due, screen.width)
   bulletin
 }
 
@@ -441,42 +474,75 @@ test "every name in an atlas means one place" (seed: u32) {
   }
 }
 
-test "a series of bulletins keeps every rule" (seed: u32, may_share_names: Bool) {
+fn no_limits(edit _rng: random.Rng) -> Limits { Limits {} }
+
+fn random_limits(edit rng: random.Rng) -> Limits {
+  Limits { lowest: if rng.below(3) == 0 { none } else { Intensity.all[rng.below(9)] } }
+}
+
+fn check_series(seed: u32, may_share_names: Bool, next_limits: fn(edit random.Rng) -> Limits) {
   var rng = random.new(seed)
   var quake = Quake { places: random_places(edit rng, may_share_names) }
   atlas = checked_atlas(edit quake)
-  var aired: Aired? = none
+  var viewer = Viewer {}
   for _ in 0..5 {
     quake.add_news(edit rng)
     screen = random_screen(edit rng, quake.safe_width())
+    limits = next_limits(edit rng)
 
     var garbled = copy quake
     garbled.add_mistake(edit rng)
-    _ = checked_bulletin(atlas, garbled, screen, aired)
+    _ = checked_bulletin(atlas, garbled, screen, viewer, limits)
 
-    bulletin = checked_bulletin(atlas, quake, screen, aired) else continue
+    bulletin = checked_bulletin(atlas, quake, screen, viewer, limits) else continue
     if not may_share_names {
-      expect_shortest(all_entries(bulletin), quake, aired?.quake else quake, screen)
+      due = quake.due_towns(viewer, limits.lowest)
+      expect_shortest(all_entries(bulletin), quake, viewer, due, screen)
     }
 
-    aired = Aired { bulletin, quake }
+    viewer.seen.push(bulletin)
   }
 }
 
-test "a bulletin can follow one from another atlas" (seed: u32, may_share_names: Bool) {
+test "a series of bulletins keeps every rule" (seed: u32, may_share_names: Bool) {
+  check_series(seed, may_share_names, no_limits)
+}
+
+test "a series of bulletins keeps every rule as its limits change" (
+  seed: u32,
+  may_share_names: Bool,
+) {
+  check_series(seed, may_share_names, random_limits)
+}
+
+fn check_changing_atlas(
+  seed: u32,
+  may_share_names: Bool,
+  next_limits: fn(edit random.Rng) -> Limits,
+) {
   var rng = random.new(seed)
   var quake = Quake { places: random_places(edit rng, may_share_names) }
-  var aired: Aired? = none
+  var viewer = Viewer {}
   for _ in 0..5 {
     quake.add_news(edit rng)
     quake.revise_places(edit rng)
     atlas = checked_atlas(edit quake)
     screen = random_screen(edit rng, quake.safe_width())
+    limits = next_limits(edit rng)
 
     // If the previous bulletin is refused, the caller starts again without it.
-    bulletin = checked_bulletin(atlas, quake, screen, aired)
-      else checked_bulletin(atlas, quake, screen, none)
-      else continue
-    aired = Aired { bulletin, quake }
+    if checked_bulletin(atlas, quake, screen, viewer, limits) is some(next) {
+      viewer.seen.push(next)
+    } else if checked_bulletin(atlas, quake, screen, Viewer {}, limits) is some(first) {
+      viewer.seen = [first]
+    }
   }
+}
+
+test "a bulletin can follow one from another atlas" (seed: u32, may_share_names: Bool) {
+  check_changing_atlas(seed, may_share_names, no_limits)
+}
+
+test "a bulletin with limits can follow one from another atlas" (seed: u32, may_share_names: Bool) {
+  check_changing_atlas(seed, may_share_names, random_limits)
 }

@@ -7,6 +7,7 @@
 //     report ID TOWN INTENSITY    where INTENSITY is 1 2 3 4 5- 5+ 6- 6+ or 7
 //     correct ID INTENSITY
 //     withdraw ID
+//     lowest INTENSITY            sets the lowest intensity for later bulletins, and - lifts it
 //     air                         prints a bulletin of everything so far
 //
 // Both may have blank lines, and comments that start with #. It exits with 1 at the first problem.
@@ -135,6 +136,7 @@ int main(int argc, char **argv) {
   captions_Correction *corrections = NULL;
   size_t report_count = 0, correction_count = 0;
   captions_BulletinOrNone previous = {.is_some = false};
+  captions_Limits limits = {0};
   int bulletin_count = 0;
 
   char *words[MAX_WORDS];
@@ -154,10 +156,13 @@ int main(int argc, char **argv) {
           .report = parse_number(words[1]),
           .intensity = {.is_some = is_correction, .value = is_correction ? parse_intensity(words[2]) : 0},
       };
+    } else if (word_count == 2 && strcmp(words[0], "lowest") == 0) {
+      limits.lowest.is_some = strcmp(words[1], "-") != 0;
+      if (limits.lowest.is_some) limits.lowest.value = parse_intensity(words[1]);
     } else if (word_count == 1 && strcmp(words[0], "air") == 0) {
       captions_BulletinOrProblem made =
           captions_compose(&atlas, (captions_ReportSlice){reports, report_count},
-                           (captions_CorrectionSlice){corrections, correction_count}, &screen, previous);
+                           (captions_CorrectionSlice){corrections, correction_count}, &screen, previous, &limits);
       if (made.kind == captions_BulletinOrProblem_failed) refuse(captions_explain(&made.failed));
       print_bulletin(&made.ok, ++bulletin_count);
       if (previous.is_some) captions_drop_Bulletin(&previous.value);
