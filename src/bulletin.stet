@@ -16,13 +16,16 @@ pub data Told { town: Int, intensity: Intensity }
 
 pub data Page { lines: List<Line> }
 
-// Some places that had the same intensity, or that were all withdrawn.
+// Some places that had the same intensity, or that were all withdrawn. Or the closing line, which
+// ends a bulletin that didn't fit its page limit, and has no margin and no entries.
 pub data Line {
   // What to draw: a heading or a blank margin, and then each entry after a full-width space.
   text: Text,
-  // This is none for a line of withdrawn towns.
+  // This is none for a line of withdrawn towns. A closing line has the strongest that it counts.
   intensity: Intensity?,
   entries: List<Entry>,
+  // The number of towns that a closing line counts. This is none for every other line.
+  left_out: Int? = none,
 }
 
 // One name on the screen.
@@ -91,6 +94,26 @@ pub spec fn is_strongest_first(entries: [Entry]) -> Bool {
 // All the names, in the order that a viewer reads them.
 pub spec fn Bulletin.entries(self) -> [Entry] { @pages.flat_map(page => page.entries()) }
 pub spec fn Page.entries(self) -> [Entry] { @lines.flat_map(line => line.entries) }
+
+// The last line, if it's a closing line.
+pub spec fn Bulletin.closing_line(self) -> Line? {
+  page = try @pages.last()
+  line = try page.lines.last()
+  if line.left_out is none { none } else { line }
+}
+
+pub spec fn Page.has_only_names(self) -> Bool {
+  every line in @lines { line.left_out is none }
+}
+
+// Whether nothing follows a closing line.
+pub spec fn Bulletin.closes_only_at_end(self) -> Bool {
+  every number, page in @pages {
+    every row, line in page.lines {
+      line.left_out is none or (number == @pages.size - 1 and row == page.lines.size - 1)
+    }
+  }
+}
 
 // How many of the names stand for a town.
 pub spec fn times_shown(entries: [Entry], town: Int) -> Int {

@@ -3,6 +3,7 @@
 //     震度７    輪島市  志賀町
 //     震度６強  七尾市  珠洲市
 //               穴水町  能登町
+//     ほか20市区町村  震度５強以下
 
 import ./bulletin { Bulletin, Entry, Line, Page }
 import ./problem { Problem }
@@ -46,6 +47,20 @@ claim every one: Intensity? {
   every other: Intensity? { one == other or heading(one) != heading(other) }
 }
 
+// What a closing line says of the towns that it counts.
+table ending(strongest: Intensity?) -> Str {
+  none              => "取り消し"
+  some(:one)        => "震度１以下"
+  some(:two)        => "震度２以下"
+  some(:three)      => "震度３以下"
+  some(:four)       => "震度４以下"
+  some(:five_lower) => "震度５弱以下"
+  some(:five_upper) => "震度５強以下"
+  some(:six_lower)  => "震度６弱以下"
+  some(:six_upper)  => "震度６強以下"
+  some(:seven)      => "震度７以下"
+}
+
 // The width of a line that has just this name, after a heading and a space.
 pub spec fn width_alone(text: [u8]) -> Int { 8 + 2 + cells_of(text) }
 
@@ -55,6 +70,13 @@ pub fn width_needed(text: Str) -> Int {
   margin_cells + gap_cells + cells(text)
 }
 
+// The width of the longest closing line that has this count.
+pub fn closing_width(count: Size) -> Int {
+  claim result == 26 + decimal(count).size
+
+  26 + "{count}".size
+}
+
 // Whether a page is within the screen.
 pub spec fn fits(page: Page, screen: Screen) -> Bool {
   1 <= page.lines.size <= screen.height
@@ -62,17 +84,25 @@ pub spec fn fits(page: Page, screen: Screen) -> Bool {
 }
 
 // Whether each line is a margin and some whole names, and each name is under its own intensity's
-// heading on this page.
+// heading on this page. A closing line has its own wording.
 pub spec fn reads_correctly(page: Page) -> Bool {
   every at, line in page.lines {
     continues = at > 0 and page.lines[at - 1].intensity == line.intensity
-    is_written_out(line, if continues { blank_margin } else { heading(line.intensity) })
+    if line.left_out is some(count) {
+      line.entries.is_empty() and line.text.bytes == closing_words(count, line.intensity)
+    } else {
+      is_written_out(line, if continues { blank_margin } else { heading(line.intensity) })
+    }
   }
 }
 
 pub spec fn is_written_out(line: Line, margin: [u8]) -> Bool {
   line.text.bytes == margin + line.entries.flat_map(entry => gap.bytes + entry.text.bytes)
     and every entry in line.entries { entry.intensity == line.intensity }
+}
+
+spec fn closing_words(count: Int, strongest: Intensity?) -> [u8] {
+  "ほか".bytes + signed_decimal(count) + "市区町村".bytes + gap.bytes + ending(strongest).bytes
 }
 
 // Fills each line and each page as far as it can, keeping the entries in their order.
@@ -93,7 +123,9 @@ pub fn lay_out(entries: [Entry], screen: Screen) -> Bulletin fails Problem {
 
   claim if succeeds { result.entries() == entries }
   claim if succeeds {
-    every page in result.pages { fits(page, screen) and reads_correctly(page) }
+    every page in result.pages {
+      fits(page, screen) and reads_correctly(page) and page.has_only_names()
+    }
   }
 
   if screen.width < 1 or screen.height < 1 { fail :empty_screen }
@@ -119,7 +151,7 @@ fn fill_page(entries: [Entry], screen: Screen) -> (Page, Size) {
   proved require entries.size >= 1 and screen.height >= 1
   proved require every entry in entries { width_needed(entry.text) <= screen.width }
   claim 1 <= result.1 <= entries.size and result.0.entries() == entries[..result.1]
-  claim fits(result.0, screen) and reads_correctly(result.0)
+  claim fits(result.0, screen) and reads_correctly(result.0) and result.0.has_only_names()
 
   var lines = List<Line>(), done = 0
   while done < entries.size and lines.size < screen.height {
@@ -128,7 +160,10 @@ fn fill_page(entries: [Entry], screen: Screen) -> (Page, Size) {
       and lines.size <= screen.height
       and (lines.size == 0) == (done == 0)
     invariant lines.flat_map(line => line.entries) == entries[..done]
-    invariant every line in lines { cells_of(line.text) <= screen.width }
+    invariant every line in lines {
+      cells_of(line.text) <= screen.width and line.left_out is none
+    }
+
     invariant reads_correctly(Page { lines })
 
     // A viewer may tune in at any page, so the first line always has a heading.
@@ -150,7 +185,7 @@ fn fill_line(margin: Str, entries: [Entry], screen_width: Int) -> Line {
   claim 1 <= result.entries.size <= entries.size
     and result.entries == entries[..result.entries.size]
   claim result.intensity == entries[0].intensity and is_written_out(result, margin)
-  claim cells_of(result.text) <= screen_width
+  claim cells_of(result.text) <= screen_width and result.left_out is none
 
   var line = Line { text: margin, intensity: entries[0].intensity, entries: [] }
   var used = margin_cells
@@ -170,4 +205,21 @@ fn fill_line(margin: Str, entries: [Entry], screen_width: Int) -> Line {
   }
 
   line
+}
+
+// Returns how many pages a bulletin would have with a closing line.
+pub fn pages_when_closed(bulletin: Bulletin, screen: Screen) -> Int {
+  has_spare_line = bulletin.pages.last() is some(page) and page.lines.size < screen.height
+  if has_spare_line { bulletin.pages.size } else { bulletin.pages.size + 1 }
+}
+
+// Ends a bulletin with a line that says how many towns were left out, and the strongest of them.
+pub fn close(edit bulletin: Bulletin, count: Size, strongest: Intensity?, screen: Screen) {
+  text = "ほか{count}市区町村{gap}{ending(strongest)}"
+  line = Line { text, intensity: strongest, entries: [], left_out: count }
+  if pages_when_closed(bulletin, screen) > bulletin.pages.size {
+    bulletin.pages.push(Page { lines: [line] })
+  } else {
+    bulletin.pages[bulletin.pages.size - 1].lines.push(line)
+  }
 }

@@ -46,3 +46,36 @@ test "headings and gaps are as wide as the layout counts them" {
 }
 
 expect drawn([], 40, 2).is_empty()
+
+fn closed(entries: [Entry], count: Size, strongest: Intensity?, height: Int) -> List<List<Line>> {
+  screen = Screen { width: 40, height }
+  var made = lay_out(entries, screen)
+  close(edit made, count, strongest, screen)
+  made.pages.map(page => page.lines)
+}
+
+test "a closing line comes straight after the names, with no margin even if it starts a page" {
+  entries = entries_at(:four, ["津市"])
+  names = Line { text: "震度４\u{3000}\u{3000}津市", intensity: :four, entries }
+  closing = Line {
+    text: "ほか3市区町村\u{3000}震度４以下",
+    intensity: :four,
+    entries: [],
+    left_out: 3,
+  }
+
+  expect closed(entries, 3, :four, 2) == [[names, closing]]
+  expect closed(entries, 3, :four, 1) == [[names], [closing]]
+}
+
+expect closed([], 5, none, 2)[0][0].text == "ほか5市区町村\u{3000}取り消し"
+
+test "a closing line words an intensity as its heading does" {
+  intensity = each(Intensity.all)
+  expect ending(intensity) == heading(intensity).trim_suffix(gap) + "以下"
+}
+
+test "the longest closing line is as wide as the layout counts it" {
+  count = each(1, 9, 10, 99, 100, 1880)
+  expect cells(closed([], count, :five_upper, 2)[0][0].text) == closing_width(count)
+}
