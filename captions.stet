@@ -11,6 +11,7 @@ import ./src/layout { Screen }
 import ./src/limits as limiting { Limits }
 import ./src/problem { PlaceProblem, Problem }
 import ./src/reports as reporting { Correction, Intensity, Report }
+import ./src/shorten
 import ./src/width { cells_of }
 
 // The strength that a town was last shown with, or 0 if it never was, or has been withdrawn since.
@@ -74,6 +75,8 @@ export fn compose(
     and (every town: Int { atlas.towns.has(town) or not was_told(town, previous) })
     and screen.width >= 1
     and screen.height >= 1
+    and limits.allow_two_lines(screen)
+    and limits.suit_width(screen, atlas.towns.size)
 
   // Good input always gets a bulletin on a screen of the safe width, and bad input never gets one.
   claim if is_input_good and screen.width >= safe_width(atlas) { succeeds }
@@ -92,6 +95,8 @@ export fn compose(
           and is_due_at(town, intensity, previous, limits)
           and is_too_long(town, change_since(previous, town, intensity), atlas, screen)
       }
+      :limit_too_low => not limits.allow_two_lines(screen)
+      :too_narrow_for_limit(_) => not limits.suit_width(screen, atlas.towns.size)
     }
   }
 
@@ -107,8 +112,8 @@ export fn compose(
     }
   }
 
-  // No town that reported the lowest intensity or more is left out.
-  claim if succeeds {
+  // No town that reported the lowest intensity or more is left out, unless a closing line says so.
+  claim if succeeds and result.closing_line() is none {
     every report in reports {
       if reporting.corrected(report, corrections) is some(said)
           and strength(said) >= strength(limits.lowest) {
@@ -117,11 +122,28 @@ export fn compose(
     }
   }
 
-  // A town is shown exactly once if it's due, and otherwise not at all.
+  // Only a due town is shown, and only once.
   claim if succeeds {
     every town: Int {
       times_shown(result.entries(), town)
+        <= if is_due(town, reports, corrections, previous, limits) { 1 } else { 0 }
+    }
+  }
+
+  // With no closing line, every due town is shown.
+  claim if succeeds and result.closing_line() is none {
+    every town: Int {
+      times_shown(result.entries(), town)
         == if is_due(town, reports, corrections, previous, limits) { 1 } else { 0 }
+    }
+  }
+
+  // A bulletin keeps to its page limit, and with no limit it has no closing line.
+  claim if succeeds {
+    if limits.pages is some(limit) {
+      result.pages.size <= limit
+    } else {
+      result.closing_line() is none
     }
   }
 
@@ -156,6 +178,7 @@ export fn compose(
   claim terminates
   claim never panics
 
+  limits.check(screen, atlas.towns.size)
   now = reporting.by_town(atlas.towns, reports, corrections)
   before = if previous is some(aired) { changes.told_by(aired, atlas.towns) } else { now }
   history = History { before, now, lowest: limits.lowest }
@@ -186,7 +209,7 @@ export fn compose(
     }
   }
 
-  var made = layout.lay_out(entries, screen)
+  var made = shorten.lay_out(entries, atlas.towns, history, screen, limits.pages)
 
   // A first bulletin is compared with itself, but viewers have been told nothing yet.
   if previous is not none { made.remembered = history.to_remember(made.towns_shown()) }

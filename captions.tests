@@ -229,3 +229,57 @@ test "a told town that the atlas lacks is refused, though the previous bulletin 
   screen = Screen { width: 40, height: 2 }
   expect compose(Atlas.new([]), [], [], screen, previous) fails :unknown_previous_town(suzu)
 }
+
+test "choosing stops at the first name that doesn't fit, though a later one would" {
+  previous = last_bulletin([at(:four, [noto, chofu, komatsu])])
+  reports =
+    at(:seven, [wajima]) + at(:four, [suzu]) + at(:two, [noto, kanazawa]) + at(:one, [chofu])
+  expect drawn(limited(reports, Limits { pages: 2 }, previous)) == [
+    "震度７＿＿＋輪島市", "震度４＿＿＋珠洲市", "震度２＿＿↓能登町", "ほか2市区町村＿震度２以下",
+  ]
+}
+
+test "a region with one overstated town gets room before stronger places, and is kept whole" {
+  previous = last_bulletin([at(:four, [komatsu])])
+  reports =
+    at(:seven, [wajima]) + at(:four, [suzu]) + at(:three, [noto]) + at(:two, [kanazawa, komatsu])
+  expect drawn(limited(reports + at(:one, [chofu]), Limits { pages: 2 }, previous))[2..]
+    == ["震度２＿＿＊石川県加賀", "ほか2市区町村＿震度３以下"]
+}
+
+test "a closing line has its count and intensity as data, and no other line has a count" {
+  reports = at(:seven, [wajima]) + at(:four, [kanazawa, komatsu]) + at(:one, [chofu])
+  lines = limited(reports, Limits { pages: 1 }).pages[0].lines
+  expect lines.map(line => (line.left_out, line.intensity)) == [(none, :seven), (3, :four)]
+}
+
+test "a closing line counts withdrawn towns only if no others were left out" {
+  previous = last_bulletin([at(:four, [wajima, suzu, noto, kanazawa, komatsu, chofu])])
+  reports = at(:four, [wajima])
+  expect drawn(limited(reports, Limits { pages: 1 }, previous))[1] == "ほか5市区町村＿取り消し"
+  expect drawn(limited(reports + at(:one, [suzu]), Limits { pages: 1 }, previous))[1]
+    == "ほか1市区町村＿震度１以下"
+}
+
+test "a due town makes a screen too narrow, even if the page limit would leave it out" {
+  atlas = Atlas.new([
+    Place { code: 1, parent: none, name: "津市" },
+    Place { code: 2, parent: none, name: "関市" },
+    Place { code: 3, parent: none, name: "長".repeat(16) },
+  ])
+  reports = at(:seven, [1]) + at(:four, [2]) + at(:one, [3])
+  screen = Screen { width: 40, height: 2 }
+  expect compose(atlas, reports, [], screen, none, Limits { pages: 1 }) fails :too_narrow(3)
+}
+
+test "a bad page limit is refused whatever the reports, even bad ones" {
+  reports = each(at(:four, []), at(:four, [suzu]), at(:four, [999]))
+  expect limited(reports, Limits { pages: 0 }) fails :limit_too_low
+}
+
+test "a page limit and a screen can be as large as an Int" {
+  screen = Screen { width: Int.max_value(), height: Int.max_value() }
+  limits = Limits { pages: Int.max_value() }
+  expect drawn(compose(sample_atlas(), at(:four, [suzu]), [], screen, none, limits))
+    == ["震度４＿＿珠洲市"]
+}

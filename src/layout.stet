@@ -133,6 +133,18 @@ pub fn lay_out(entries: [Entry], screen: Screen) -> Bulletin fails Problem {
     fail :too_narrow(entry.place)
   }
 
+  fill_pages(entries, screen)
+}
+
+// Lays out entries that are known to fit the screen.
+pub fn fill_pages(entries: [Entry], screen: Screen) -> Bulletin {
+  proved require screen.height >= 1
+  proved require every entry in entries { width_needed(entry.text) <= screen.width }
+  claim result.entries() == entries and result.remembered.is_empty()
+  claim every page in result.pages {
+    fits(page, screen) and reads_correctly(page) and page.has_only_names()
+  }
+
   var pages = List<Page>(), done = 0
   while done < entries.size {
     invariant 0 <= done <= entries.size

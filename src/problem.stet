@@ -32,12 +32,16 @@ pub type Problem =
   | unknown_report(Int)
   // The report with this id is for a region, or for a code that isn't in the atlas.
   | unknown_town(Int)
-  // The previous bulletin shows the town with this code, which isn't in the atlas.
+  // Viewers were told of shaking in the town with this code, which isn't in the atlas.
   | unknown_previous_town(Int)
   // The screen's width or height is less than 1.
   | empty_screen
   // The name of the town with this code doesn't fit on a line.
   | too_narrow(Int)
+  // The page limit allows fewer than two lines in all.
+  | limit_too_low
+  // The screen is narrower than this many cells, which a page limit needs for its closing line.
+  | too_narrow_for_limit(Int)
 
 Problem is Shown {
   fn text(self) -> Text {
@@ -48,6 +52,9 @@ Problem is Shown {
       :unknown_previous_town(code) => "town {code} of the previous bulletin isn't in the atlas"
       :empty_screen => "the screen's width and height have to be at least 1"
       :too_narrow(code) => "the screen is too narrow for the name of town {code}"
+      :limit_too_low => "the page limit allows fewer than two lines in all"
+      :too_narrow_for_limit(needed) =>
+        "the screen is too narrow for a page limit, which needs a width of {needed} cells"
     }
   }
 }

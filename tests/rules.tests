@@ -4,7 +4,7 @@
 import random
 import ../captions
 import ../src/atlas { Atlas }
-import ../src/bulletin { Bulletin, Change, Entry }
+import ../src/bulletin { Bulletin, Change, Entry, Line }
 import ../src/hierarchy { Place }
 import ../src/layout { Screen }
 import ../src/limits as limiting { Limits }
@@ -45,10 +45,10 @@ fn reading(text: Str) -> Text {
   plain
 }
 
-fn random_places(edit rng: random.Rng, may_share_names: Bool) -> List<Place> {
+fn random_places(edit rng: random.Rng, may_share_names: Bool, most: Int = 16) -> List<Place> {
   shared_names = name_pools[rng.below(name_pools.size)]
   var places = List<Place>()
-  for code in 0..1 + rng.below(16) {
+  for code in 0..1 + rng.below(most) {
     parent: Int? = if code == 0 or rng.below(6) == 0 { none } else { rng.below(code) }
     padding = ["長", "長", "葛\u{e0100}", "ハ\u{3099}"][rng.below(4)]
     own_name = "{padding.repeat(rng.below(6))}地{code}"
@@ -230,21 +230,24 @@ const headings: List<Text> = [
   "震度６強", "震度７＿",
 ]
 
-fn expect_good_layout(bulletin: Bulletin, screen: Screen) {
+fn expect_good_layout(bulletin: Bulletin, screen: Screen, is_closed: Bool = false) {
   for number, page in bulletin.pages {
     expect 1 <= page.lines.size <= screen.height
     expect page.lines.size == screen.height or number == bulletin.pages.size - 1
     for at, line in page.lines {
+      expect cells(line.text) <= screen.width
+      if is_closed and number == bulletin.pages.size - 1 and at == page.lines.size - 1 { break }
+
+      expect line.left_out is none
       continues = at > 0 and page.lines[at - 1].intensity == line.intensity
       margin = if continues { "＿＿＿＿" } else { headings[level(line.intensity)][..] }
       names = line.entries.map(entry => entry.text).join("＿")
       expect line.text.replace("\u{3000}", "＿") == "{margin}＿{names}"
-      expect cells(line.text) <= screen.width
       expect line.entries.all(entry => entry.intensity == line.intensity)
     }
   }
 
-  lines = bulletin.pages.flat_map(page => page.lines)
+  lines = bulletin.pages.flat_map(page => page.lines).filter(line => line.left_out is none)
   for at in 1..lines.size {
     (above, line) = (lines[at - 1], lines[at])
     expect level(above.intensity) >= level(line.intensity)
@@ -408,7 +411,52 @@ fn Quake.problems(self, viewer: Viewer, screen: Screen, limits: Limits) -> List<
     if 10 + cells(name.text) > screen.width { problems.push(:too_narrow(name.place)) }
   }
 
+  if limits.pages is some(pages) {
+    needed = 26 + "{towns.size}".size
+    if pages * screen.height < 2 { problems.push(:limit_too_low) }
+    if screen.width < needed { problems.push(:too_narrow_for_limit(needed)) }
+  }
+
   problems
+}
+
+fn count_lines(entries: [Entry], width: Int) -> Int {
+  var lines = 0, used = 0
+  for at, entry in entries {
+    used += 2 + cells(entry.text)
+    if at == 0 or entry.intensity != entries[at - 1].intensity or used > width {
+      lines += 1
+      used = 10 + cells(entry.text)
+    }
+  }
+
+  lines
+}
+
+// Chooses among a whole bulletin's names one at a time, for so many lines and a closing line.
+fn Quake.choose(self, whole: Bulletin, viewer: Viewer, width: Int, lines: Int) -> List<Entry> {
+  names = all_entries(whole)
+  first_page = whole.pages[0].lines.flat_map(line => line.entries)
+  overstated = names.filter(name => name.towns.any(town => @is_overstated(town, viewer)))
+  var chosen = List<Entry>()
+  for next in first_page + overstated + names {
+    with_next = names.filter(name => name == next or chosen.has(name))
+    if count_lines(with_next, width) > lines { break }
+    chosen = with_next
+  }
+
+  chosen
+}
+
+fn Quake.closing_line(self, left_out: [Int]) -> Line {
+  levels = left_out.map(town => @level_of(town)).filter(each => each > 0)
+  strongest = levels.max() else {
+    text = "ほか{left_out.size}市区町村\u{3000}取り消し"
+    return Line { text, intensity: none, entries: [], left_out: left_out.size }
+  }
+
+  text = "ほか{levels.size}市区町村\u{3000}{headings[strongest].trim_suffix("＿")}以下"
+  Line { text, intensity: Intensity.all[strongest - 1], entries: [], left_out: levels.size }
 }
 
 // Checks one call against the model. Returns none if it was rightly refused.
@@ -430,13 +478,27 @@ fn checked_bulletin(
   expect problems.is_empty()
   expect captions.compose(atlas, reports.reversed(), corrections, screen, previous, limits)
     == bulletin
-  expect_good_layout(bulletin, screen)
 
-  entries = all_entries(bulletin)
+  lifted = Limits { ..limits, pages: none }
+  whole = captions.compose(atlas, reports, corrections, screen, previous, lifted)
+  expect_good_layout(whole, screen)
+
+  entries = all_entries(whole)
   due = quake.due_towns(viewer, limits.lowest)
   expect_true_entries(entries, quake, viewer, due)
   expect entries.map(entry => Name { place: entry.place, text: entry.text })
     == quake.names(viewer, due, screen.width)
+
+  if limits.pages is some(limit) and whole.pages.size > limit {
+    chosen = quake.choose(whole, viewer, screen.width, limit * screen.height - 1)
+    left_out = due.filter(town => not chosen.any(entry => entry.towns.has(town)))
+    expect all_entries(bulletin) == chosen and bulletin.pages.size == limit
+    expect bulletin.pages[limit - 1].lines.last() == quake.closing_line(left_out)
+    expect_good_layout(bulletin, screen, is_closed: true)
+  } else {
+    expect bulletin == whole
+  }
+
   bulletin
 }
 
@@ -477,7 +539,10 @@ test "every name in an atlas means one place" (seed: u32) {
 fn no_limits(edit _rng: random.Rng) -> Limits { Limits {} }
 
 fn random_limits(edit rng: random.Rng) -> Limits {
-  Limits { lowest: if rng.below(3) == 0 { none } else { Intensity.all[rng.below(9)] } }
+  Limits {
+    lowest: if rng.below(3) == 0 { none } else { Intensity.all[rng.below(9)] },
+    pages: if rng.below(3) == 0 { 1 + rng.below(2) } else { none },
+  }
 }
 
 fn check_series(seed: u32, may_share_names: Bool, next_limits: fn(edit random.Rng) -> Limits) {
@@ -513,6 +578,32 @@ test "a series of bulletins keeps every rule as its limits change" (
   may_share_names: Bool,
 ) {
   check_series(seed, may_share_names, random_limits)
+}
+
+// Corrects anything from none of the reports to nearly all, and most of them in the same way.
+fn Quake.add_second_thoughts(edit self, edit rng: random.Rng) {
+  usual = Intensity.all.get(rng.below(12))
+  for _ in 0..rng.below(3) * @reports.size {
+    intensity = if rng.below(3) == 0 { Intensity.all.get(rng.below(12)) } else { usual }
+    @corrections.push(Correction { report: @reports[rng.below(@reports.size)].id, intensity })
+  }
+}
+
+test "a long bulletin is cut to its page limit as the model cuts it" (seed: u32) {
+  var rng = random.new(seed)
+  for _ in 0..4 {
+    var quake = Quake { places: random_places(edit rng, false, most: 30) }
+    atlas = Atlas.new(quake.places)
+    var viewer = Viewer {}
+    quake.add_news(edit rng)
+    for _ in 0..8 {
+      quake.add_second_thoughts(edit rng)
+      screen = Screen { width: 28 + rng.below(20), height: 1 + rng.below(2) }
+      limits = Limits { lowest: Intensity.all.get(rng.below(4) - 1), pages: 1 + rng.below(3) }
+      bulletin = checked_bulletin(atlas, quake, screen, viewer, limits) else continue
+      viewer.seen.push(bulletin)
+    }
+  }
 }
 
 fn check_changing_atlas(
