@@ -34,6 +34,14 @@ refused "not an intensity: 5" 'report 1 17204 5\n' demo/places.txt 40 4
 refused "not an intensity: 6" 'lowest 6\n' demo/places.txt 40 4
 refused "zero byte" 'report 1 17205 1\n\000report 2 17204 7\nair\n' demo/places.txt 40 4
 
+refused "not a number: few" 'pages few\n' demo/places.txt 40 4
+for reports in '' 'report 1 17204 7\n'; do
+  refused "limit allows fewer than two lines" "${reports}pages 0\nair\n" demo/places.txt 40 2
+  refused "limit allows fewer than two lines" "${reports}pages -1\nair\n" demo/places.txt 40 2
+  refused "limit allows fewer than two lines" "${reports}pages 1\nair\n" demo/places.txt 40 1
+  refused "limit, which needs a width of 28" "${reports}pages 2\nair\n" demo/places.txt 27 2
+done
+
 printf '1 2 輪島市\n' > $out/orphan.txt
 refused "the parent of place 1 isn't in the list" '' $out/orphan.txt 40 4
 

@@ -38,6 +38,16 @@ def check(*steps, width=40, height=2):
     assert output.splitlines() == expected, output
 
 
+# 富山県西部 counts as its six towns.
+TWO_PAGES = ("pages 2", TOP + ["震度６弱　中能登町", "ほか20市区町村　震度５強以下"])
+check(TWO_PAGES)
+
+# An exact fit has no closing line, and towns below the lowest intensity aren't counted.
+check(
+    ("lowest 5+, pages 2", TOP + ["震度６弱　中能登町", "震度５強　羽咋市　宝達志水町　富山県西部"]),
+    ("lowest 5-", TOP + ["震度６弱　中能登町", "ほか17市区町村　震度５強以下"]),
+)
+
 # A town that falls below the lowest intensity is shown once more.
 REST = ["震度７　　志賀町", "震度６強　輪島市　珠洲市　穴水町"]
 check(
@@ -47,6 +57,36 @@ check(
     ("withdraw 2", REST + ["取り消し　七尾市"]),
 )
 
+# A town that comes back unchanged has no mark.
+check(
+    TWO_PAGES,
+    ("pages 1", ["震度７　　志賀町", "ほか25市区町村　震度６強以下"]),
+    ("pages 3, correct 3 7", [
+        "震度７　　↑輪島市　志賀町",
+        "震度６強　七尾市　珠洲市　穴水町",
+        "震度６弱　中能登町",
+        "震度５強　＋羽咋市　＋宝達志水町",
+        "震度５強　＋富山県西部",
+        "ほか12市区町村　震度５弱以下",
+    ]),
+)
+
+# Overstated towns get room, in turn.
+check(
+    EVERYTHING,
+    ("pages 2, correct 25 2, withdraw 26", TOP + ["震度２　　↓富山市", "ほか19市区町村　震度６弱以下"]),
+    ("", TOP + ["取り消し　山形県朝日町", "ほか20市区町村　震度６弱以下"]),
+    ("", TOP + ["震度６弱　中能登町", "ほか19市区町村　震度５強以下"]),
+)
+
+# Withdrawals wait for room.
+check(
+    ("lowest 6-", TOP + ["震度６弱　中能登町"]),
+    ("withdraw 2, withdraw 3, withdraw 4, withdraw 5, withdraw 6, pages 1",
+     ["震度７　　志賀町", "ほか5市区町村　取り消し"]),
+    ("pages -", ["震度７　　志賀町", "取り消し　七尾市　輪島市　珠洲市", "取り消し　中能登町　穴水町"]),
+)
+
 # A bulletin with no pages forgets nothing.
 check(
     EVERYTHING,
@@ -54,6 +94,9 @@ check(
     ("", []),
     ("lowest 6+", ["震度６強　七尾市　輪島市　珠洲市　穴水町"]),
 )
+
+# The smallest screen that can have a page limit.
+check(("pages 2", ["震度７　　志賀町", "ほか25市区町村　震度６強以下"]), width=28, height=1)
 
 # Lifting the lowest intensity brings everything back, with no marks.
 check(EVERYTHING, ("lowest 6+", TOP), ("lowest -", EVERYTHING[1]))

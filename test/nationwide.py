@@ -52,29 +52,51 @@ feed.append("air\n")
 
 with open(f"{folder}/nation.txt", "w", encoding="utf-8") as file:
     file.writelines(places)
-start = time.monotonic()
-output = subprocess.run(
-    [caller, f"{folder}/nation.txt", str(WIDTH), str(HEIGHT)],
-    input="".join(feed), stdout=subprocess.PIPE, encoding="utf-8", check=True,
-).stdout
-seconds = time.monotonic() - start
 
 expected = {}
 for town, level in levels.values():
     expected[town] = max(level, expected.get(town, 0))
 
-shown = []
-for page in output.split("[bulletin 2, ")[1:]:
-    lines = page.splitlines()[1:]
-    assert 1 <= len(lines) <= HEIGHT, page
-    level = None
-    for line in lines:
-        assert sum(1 if unicodedata.east_asian_width(c) in ("Na", "H") else 2 for c in line) <= WIDTH, line
-        if heading := line[:4].strip():
-            level = HEADINGS.index(heading)
-        for name in line[4:].split():
-            shown += [(town, level) for town in towns_by_label[name.lstrip("＋↑↓＊")]]
 
-assert sorted(shown) == sorted(expected.items()), "a town is missing, repeated or at the wrong intensity"
-assert all(a[1] >= b[1] for a, b in zip(shown, shown[1:])), "weaker shaking came first"
-print(f"{len(expected)} towns and {len(levels)} reports: two bulletins in {seconds * 1000:.0f} ms")
+def check(limit):
+    """Checks the second bulletin, and returns how many pages it has."""
+    start = time.monotonic()
+    output = subprocess.run(
+        [caller, f"{folder}/nation.txt", str(WIDTH), str(HEIGHT)],
+        input=(f"pages {limit}\n" if limit else "") + "".join(feed),
+        stdout=subprocess.PIPE, encoding="utf-8", check=True,
+    ).stdout
+    seconds = time.monotonic() - start
+
+    pages = [page.splitlines()[1:] for page in output.split("[bulletin 2, ")[1:]]
+    for lines in pages:
+        assert 1 <= len(lines) <= HEIGHT, lines
+        for line in lines:
+            assert sum(1 if unicodedata.east_asian_width(c) in ("Na", "H") else 2 for c in line) <= WIDTH, line
+
+    closing_line = pages[-1].pop() if limit else None
+    shown = []
+    for lines in pages:
+        level = None
+        for line in lines:
+            if heading := line[:4].strip():
+                level = HEADINGS.index(heading)
+            for name in line[4:].split():
+                shown += [(town, level) for town in towns_by_label[name.lstrip("＋↑↓＊")]]
+
+    left_out = []
+    if limit:
+        left_out = list(expected.items() - set(shown))
+        strongest = HEADINGS[max(level for _, level in left_out)]
+        assert closing_line == f"ほか{len(left_out)}市区町村　{strongest}以下", closing_line
+        assert len(pages) == limit
+
+    assert sorted(shown + left_out) == sorted(expected.items()), "a town is missing, repeated or at the wrong intensity"
+    assert all(a[1] >= b[1] for a, b in zip(shown, shown[1:])), "weaker shaking came first"
+    print(f"{len(expected)} towns, {len(levels)} reports, {len(pages)} pages: two bulletins in {seconds * 1000:.0f} ms")
+    return len(pages)
+
+
+page_count = check(None)
+for limit in 1, page_count // 2, page_count - 1:
+    check(limit)

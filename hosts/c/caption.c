@@ -8,6 +8,7 @@
 //     correct ID INTENSITY
 //     withdraw ID
 //     lowest INTENSITY            sets the lowest intensity for later bulletins, and - lifts it
+//     pages COUNT                 does the same for the page limit
 //     air                         prints a bulletin of everything so far
 //
 // Both may have blank lines, and comments that start with #. It exits with 1 at the first problem.
@@ -159,6 +160,9 @@ int main(int argc, char **argv) {
     } else if (word_count == 2 && strcmp(words[0], "lowest") == 0) {
       limits.lowest.is_some = strcmp(words[1], "-") != 0;
       if (limits.lowest.is_some) limits.lowest.value = parse_intensity(words[1]);
+    } else if (word_count == 2 && strcmp(words[0], "pages") == 0) {
+      limits.pages.is_some = strcmp(words[1], "-") != 0;
+      if (limits.pages.is_some) limits.pages.value = parse_number(words[1]);
     } else if (word_count == 1 && strcmp(words[0], "air") == 0) {
       captions_BulletinOrProblem made =
           captions_compose(&atlas, (captions_ReportSlice){reports, report_count},
