@@ -4,7 +4,7 @@
 must only panic explicitly
 
 import ./src/atlas { Atlas }
-import ./src/bulletin { Bulletin, Change, Entry, strength, times_shown }
+import ./src/bulletin { Bulletin, Change, Entry, Line, strength, times_shown }
 import ./src/changes { History }
 import ./src/condense
 import ./src/layout { Screen }
@@ -58,6 +58,27 @@ spec fn is_too_long(town: Int, change: Change, atlas: Atlas, screen: Screen) -> 
       and area.towns == [town]
       and layout.width_alone(area.label) + cells_of(bulletin.mark(change)) > screen.width
   }
+}
+
+// Whether a closing line counts those of some towns that have a report, or all of them if none has,
+// and gives the strongest of their intensities.
+spec fn is_truthful(
+  line: Line,
+  towns: [Int],
+  reports: [Report],
+  corrections: [Correction],
+) -> Bool {
+  with_report = towns.count(town => reporting.has_report(town, reports, corrections))
+  line.left_out is some(count)
+    and count == (if with_report > 0 { with_report } else { towns.size })
+    and (any town in towns {
+      reporting.reported(town, line.intensity, reports, corrections)
+    })
+    and every report in reports {
+      if towns.has(report.town) {
+        strength(reporting.corrected(report, corrections)) <= strength(line.intensity)
+      }
+    }
 }
 
 // Makes the pages for one earthquake. Pass all its reports so far, in any order, and all its
@@ -138,6 +159,17 @@ export fn compose(
     }
   }
 
+  // A closing line comes last, and tells the truth about the due towns that were left out.
+  claim if succeeds { result.closes_only_at_end() }
+  claim if succeeds and result.closing_line() is some(line) {
+    left_out = atlas.towns.keys().filter(town => {
+      is_due(town, reports, corrections, previous, limits)
+        and times_shown(result.entries(), town) == 0
+    })
+
+    is_truthful(line, left_out, reports, corrections)
+  }
+
   // A bulletin keeps to its page limit, and with no limit it has no closing line.
   claim if succeeds {
     if limits.pages is some(limit) {
@@ -184,6 +216,37 @@ export fn compose(
   history = History { before, now, lowest: limits.lowest }
   entries = condense.entries(atlas, history, screen.width)
 
+  // The history says just what the reports and the previous bulletin do.
+  prove every town: Int {
+    reporting.reported(town, history.now.get(town), reports, corrections)
+  }
+
+  prove every town: Int {
+    every intensity: Intensity? {
+      if reporting.reported(town, intensity, reports, corrections) {
+        intensity == history.now.get(town)
+      }
+    }
+  }
+
+  prove every town: Int {
+    reporting.has_report(town, reports, corrections) == history.now.has(town)
+  }
+
+  prove every town: Int {
+    history.is_due(town) == is_due_at(town, history.now.get(town), previous, limits)
+  }
+
+  prove every town: Int {
+    history.is_due(town) == is_due(town, reports, corrections, previous, limits)
+  }
+
+  prove every town: Int {
+    if history.is_due(town) { atlas.towns.has(town) }
+  }
+
+  prove every entry in entries { has_right_change(entry, previous) }
+
   // A name that doesn't fit is a single town's, and is as wide as its mark and its label together.
   prove every entry in entries {
     if layout.width_alone(entry.text) > screen.width {
@@ -209,7 +272,26 @@ export fn compose(
     }
   }
 
+  prove every change: Change { cells_of(bulletin.mark(change)) <= 2 }
+  prove every entry in entries {
+    layout.width_alone(entry.text) <= max(screen.width, safe_width(atlas))
+  }
+
   var made = shorten.lay_out(entries, atlas.towns, history, screen, limits.pages)
+
+  spec left_out = shorten.towns_left_out(made.entries(), atlas.towns, history)
+  proof filter_same(
+    atlas.towns.keys(),
+    town => history.is_due(town) and times_shown(made.entries(), town) == 0,
+    town => is_due(town, reports, corrections, previous, limits)
+      and times_shown(made.entries(), town) == 0,
+  )
+  proof count_same(
+    left_out,
+    town => history.now.has(town),
+    town => reporting.has_report(town, reports, corrections),
+  )
+  prove if made.closing_line() is some(line) { is_truthful(line, left_out, reports, corrections) }
 
   // A first bulletin is compared with itself, but viewers have been told nothing yet.
   if previous is not none { made.remembered = history.to_remember(made.towns_shown()) }

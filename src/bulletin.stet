@@ -123,6 +123,7 @@ pub spec fn times_shown(entries: [Entry], town: Int) -> Int {
 // The greatest strength that some names give a town, or 0 if they give it none.
 pub spec fn strength_shown(entries: [Entry], town: Int) -> Int {
   claim result >= 0
+  claim result == 0 or times_shown(entries, town) > 0
 
   last = entries.last() else return 0
   own = if last.towns.has(town) { strength(last.intensity) } else { 0 }

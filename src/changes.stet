@@ -38,7 +38,14 @@ pub fn told_by(previous: Bulletin, towns: Set<Int>) -> Map<Int, Intensity> fails
     }
   }
 
-  for told in previous.remembered {
+  for at, told in previous.remembered {
+    invariant every town: Int {
+      strength(shown.get(town)) == max(
+        strength_shown(previous.entries(), town),
+        strength_remembered(previous.remembered[..at], town),
+      )
+    }
+
     reports.keep_strongest(edit shown, told.town, told.intensity)
   }
 

@@ -61,6 +61,10 @@ table ending(strongest: Intensity?) -> Str {
   some(:seven)      => "震度７以下"
 }
 
+claim every one: Intensity? {
+  every other: Intensity? { one == other or ending(one) != ending(other) }
+}
+
 // The width of a line that has just this name, after a heading and a space.
 pub spec fn width_alone(text: [u8]) -> Int { 8 + 2 + cells_of(text) }
 
@@ -121,7 +125,10 @@ pub fn lay_out(entries: [Entry], screen: Screen) -> Bulletin fails Problem {
     }
   }
 
-  claim if succeeds { result.entries() == entries }
+  claim if succeeds {
+    result.entries() == entries and result.pages.size <= entries.size
+  }
+
   claim if succeeds {
     every page in result.pages {
       fits(page, screen) and reads_correctly(page) and page.has_only_names()
@@ -140,7 +147,8 @@ pub fn lay_out(entries: [Entry], screen: Screen) -> Bulletin fails Problem {
 pub fn fill_pages(entries: [Entry], screen: Screen) -> Bulletin {
   proved require screen.height >= 1
   proved require every entry in entries { width_needed(entry.text) <= screen.width }
-  claim result.entries() == entries and result.remembered.is_empty()
+  claim result.entries() == entries and result.pages.size <= entries.size
+  claim result.remembered.is_empty()
   claim every page in result.pages {
     fits(page, screen) and reads_correctly(page) and page.has_only_names()
   }
@@ -227,11 +235,51 @@ pub fn pages_when_closed(bulletin: Bulletin, screen: Screen) -> Int {
 
 // Ends a bulletin with a line that says how many towns were left out, and the strongest of them.
 pub fn close(edit bulletin: Bulletin, count: Size, strongest: Intensity?, screen: Screen) {
-  text = "ほか{count}市区町村{gap}{ending(strongest)}"
+  proved require screen.width >= closing_width(count) and screen.height >= 1
+  proved require every page in bulletin.pages {
+    fits(page, screen) and reads_correctly(page) and page.has_only_names()
+  }
+
+  claim bulletin.entries() == (old bulletin).entries()
+    and bulletin.remembered == old bulletin.remembered
+  claim bulletin.pages.size == pages_when_closed(old bulletin, screen)
+  claim every page in bulletin.pages { fits(page, screen) and reads_correctly(page) }
+  claim bulletin.closes_only_at_end()
+  claim bulletin.closing_line() is some(last)
+    and last.left_out == count
+    and last.intensity == strongest
+
+  text = closing_text(count, strongest)
   line = Line { text, intensity: strongest, entries: [], left_out: count }
   if pages_when_closed(bulletin, screen) > bulletin.pages.size {
     bulletin.pages.push(Page { lines: [line] })
   } else {
     bulletin.pages[bulletin.pages.size - 1].lines.push(line)
+  }
+}
+
+fn closing_text(count: Size, strongest: Intensity?) -> Text {
+  claim result.bytes == closing_words(count, strongest)
+  claim cells_of(result) <= 26 + decimal(count).size
+
+  proof width.digits_take_one_cell(decimal(count))
+  var text: Text = "ほか"
+  prove cells("ほか") == 4 and cells("市区町村\u{3000}") == 10
+  proof width.cells_add_up(text, "{count}")
+  text.add_int(count)
+  proof width.cells_add_up(text, "市区町村\u{3000}")
+  text.add("市区町村\u{3000}")
+  prove cells_of(text) == 14 + decimal(count).size
+  proof ending_is_short(strongest)
+  proof width.cells_add_up(text, ending(strongest))
+  text.add(ending(strongest))
+  text
+}
+
+proof fn ending_is_short(strongest: Intensity?) {
+  claim cells_of(ending(strongest)) <= 12
+
+  if strongest is some(known) {
+    prove cells_of(ending(known)) <= 12 by { cases known }
   }
 }

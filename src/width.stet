@@ -40,3 +40,10 @@ table char_cells(code: Int) -> Int {
 pub proof fn cells_add_up(a: Str, b: Str) {
   claim cells_of(a.bytes + b.bytes) == cells_of(a) + cells_of(b)
 }
+
+pub proof fn digits_take_one_cell(digits: [u8]) {
+  require every digit in digits { '0' <= digit <= '9' }
+  claim cells_of(digits) == digits.size
+
+  if digits.size > 0 { digits_take_one_cell(digits[1..]) }
+}
