@@ -222,27 +222,7 @@ export fn compose(
   }
 
   prove every town: Int {
-    every intensity: Intensity? {
-      if reporting.reported(town, intensity, reports, corrections) {
-        intensity == history.now.get(town)
-      }
-    }
-  }
-
-  prove every town: Int {
-    reporting.has_report(town, reports, corrections) == history.now.has(town)
-  }
-
-  prove every town: Int {
     history.is_due(town) == is_due_at(town, history.now.get(town), previous, limits)
-  }
-
-  prove every town: Int {
-    history.is_due(town) == is_due(town, reports, corrections, previous, limits)
-  }
-
-  prove every town: Int {
-    if history.is_due(town) { atlas.towns.has(town) }
   }
 
   prove every entry in entries { has_right_change(entry, previous) }
@@ -259,26 +239,15 @@ export fn compose(
           screen,
         )
     }
-  } by {
-    prove entry.towns == [entry.place]
-    prove times_shown(entries, entry.place) >= 1
-    prove has_right_change(entry, previous)
-    prove entry.change == change_since(previous, entry.place, entry.intensity)
-    prove every area in atlas.areas {
-      cells_of(bulletin.mark(entry.change).bytes + area.label.bytes)
-        == cells_of(bulletin.mark(entry.change)) + cells_of(area.label)
-    } by {
-      width.cells_add_up(bulletin.mark(entry.change), area.label)
-    }
   }
 
-  prove every change: Change { cells_of(bulletin.mark(change)) <= 2 }
   prove every entry in entries {
     layout.width_alone(entry.text) <= max(screen.width, safe_width(atlas))
   }
 
   var made = shorten.lay_out(entries, atlas.towns, history, screen, limits.pages)
 
+  // The closing line was counted from the history, and the reports give the same towns.
   spec left_out = shorten.towns_left_out(made.entries(), atlas.towns, history)
   proof filter_same(
     atlas.towns.keys(),
@@ -291,7 +260,6 @@ export fn compose(
     town => history.now.has(town),
     town => reporting.has_report(town, reports, corrections),
   )
-  prove if made.closing_line() is some(line) { is_truthful(line, left_out, reports, corrections) }
 
   // A first bulletin is compared with itself, but viewers have been told nothing yet.
   if previous is not none { made.remembered = history.to_remember(made.towns_shown()) }

@@ -155,6 +155,7 @@ pub fn fill_pages(entries: [Entry], screen: Screen) -> Bulletin {
 
   var pages = List<Page>(), done = 0
   while done < entries.size {
+    // The pages so far have just the entries that are done.
     invariant 0 <= done <= entries.size
       and pages.flat_map(page => page.entries()) == entries[..done]
 
