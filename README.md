@@ -2,7 +2,7 @@
 
 A library for C that condenses local shaking reports into television caption pages. It puts the
 strongest first, names a region where all its towns agree, tells apart towns that share a name, and
-marks what has changed since the previous bulletin.
+marks what has changed since viewers were last told. It can keep a bulletin to a few pages.
 
     震度７　　↑輪島市　志賀町
     震度６強　七尾市　珠洲市　穴水町
@@ -11,8 +11,8 @@ marks what has changed since the previous bulletin.
 
 | Mark | The place |
 |-|-|
-| ＋ | wasn't in the previous bulletin |
-| ↑ ↓ | is stronger or weaker than it was |
+| ＋ | was never shown, or was last shown as withdrawn |
+| ↑ ↓ | is stronger or weaker than it was last shown |
 | ＊ | is a region whose towns didn't all change in the same way |
 | under 取り消し | is a town that was shown, and has no report left. These come last |
 
@@ -53,7 +53,7 @@ int main(void) {
 
   captions_Report reports[] = {{.id = 1, .town = 17204, .intensity = captions_Intensity_seven}};
   captions_Screen screen = {.width = 32, .height = 2};
-  captions_Limits limits = {.lowest = {true, captions_Intensity_three}};
+  captions_Limits limits = {.lowest = {true, captions_Intensity_three}, .pages = {true, 4}};
   captions_BulletinOrProblem made =
       captions_compose(&atlas.ok, (captions_ReportSlice){reports, 1}, (captions_CorrectionSlice){NULL, 0},
                        &screen, (captions_BulletinOrNone){.is_some = false}, &limits);
@@ -69,18 +69,56 @@ int main(void) {
 ```
 
 - List every town in the atlas. A region is named when all the towns that the atlas gives it agree.
+- Put the city in a ward's name, as in 千葉市緑区. A shared 緑区 would go on air as 千葉県緑区.
 - Give intensities by their constants, such as `captions_Intensity_seven`. Those count from 0, so a
   plain 7 would go on air as 震度６強.
 - Check your width against `captions_safe_width` at start-up. On a narrower screen, a bulletin fails
-  if it has a town that doesn't fit.
+  if it has a due town that doesn't fit, even one that the page limit would leave out.
 - Pass all of an earthquake's reports and corrections each time, and as `previous` the bulletin that
-  last went on air. The library keeps nothing between calls.
+  last went on air, even if it had no pages. Pass it whole, since its `remembered` has what earlier
+  bulletins said. The library keeps nothing between calls.
 - Draw each line's `text`. To colour or style its names, use its `entries`, which have each name's
   place, intensity, change and towns, and measure them with `captions_cells`.
 - Text that isn't UTF-8, an intensity that's out of range or a lack of memory aborts the process,
   unless the call is inside `captions_TRY`.
 
-Loading 1,880 towns and making two bulletins from 4,700 reports takes the small caller about 15 ms.
+Loading 1,880 towns and making two bulletins from 4,700 reports takes the small caller about 15 ms,
+with or without a page limit.
+
+## Keep it short
+
+Give each bulletin a lowest intensity, a page limit, both or neither, in `captions_Limits`. The
+example above has both, and `{0}` is neither. Don't drop reports to shorten a bulletin, since their
+towns would air as withdrawn.
+
+- **`lowest`** keeps weaker towns off the screen, unless they're *overstated*: viewers were last
+  told of stronger shaking there than it now has, or it has no report left. A town is *due* if it's
+  overstated, or has a report and isn't below `lowest`. Only due towns are shown.
+- **`pages`** is the most pages. If the due names don't all fit, the first page's names get room
+  first, then those with an overstated town, and then the rest, until one doesn't fit. A closing
+  line counts the due towns that have a report and were left out, and gives their strongest
+  intensity. If only withdrawn towns were left out, it counts those, as in ほか5市区町村　取り消し.
+
+In the small caller's feed, `lowest INTENSITY` and `pages COUNT` hold until they're changed, and `-`
+as the value lifts one.
+
+    (printf 'lowest 5-\npages 1\n'; sed '/^air/q' demo/feed.txt) | out/caption demo/places.txt 40 4
+
+    [bulletin 1, page 1 of 1]
+    震度７　　志賀町
+    震度６強　七尾市　輪島市　珠洲市　穴水町
+    震度６弱　中能登町
+    ほか17市区町村　震度５強以下
+
+**Overstated towns can wait indefinitely if the limit leaves no room beyond the first page and the
+closing line.** They stay due, so raise or lift the limit to air them.
+
+Only a closing line has `left_out.is_some`. Its count is `left_out.value`, and its `intensity` is the
+one that it gives, or none for 取り消し. It has no `entries`.
+
+Whatever the reports, a page limit is refused if it allows fewer than two lines in all, or if the
+screen is narrower than 26 cells plus the digits in the atlas's count of towns. That's 30 for a whole
+country, and `captions_safe_width` doesn't include it.
 
 ## What's proved, and what's only tested
 
@@ -88,25 +126,32 @@ Proved, for every bulletin that's returned:
 - Stronger shaking comes first.
 - A name stands for exactly the towns that your list of places puts inside it, at any depth. Each
   of them reported the intensity that's shown, as its strongest report after corrections.
-- A town that has a report is shown exactly once. So is one that had an intensity in the previous
-  bulletin and has no report left, which is listed as withdrawn, by its own name. No other is shown.
-- A name is marked as the table above says, judged town by town against the previous bulletin's
-  `entries`. What hasn't changed has no mark, and nor has anything in a first bulletin.
+- Only due towns are shown, and none twice. One with no report left is listed as withdrawn, by its
+  own name. Every due town is shown unless there's a closing line, which takes a page limit.
+- There are never more pages than the limit.
+- A closing line comes last. Some due town was left out, and its count and intensity are right, in
+  both its text and its fields.
+- A bulletin passes on what viewers were last told of each town: what it shows, or else what the
+  previous one passed on. So an overstated town that's left out stays due.
+- A name is marked as the table above says, judged town by town against what the previous bulletin
+  passed on. What hasn't changed has no mark, and nor has anything in a first bulletin.
 - After its mark, a name is the whole name that you gave the place, with the names of none, one or
   all of its regions in front.
 - A name is unambiguous. No place with other towns reads the same, whichever of its regions you put
   in front of it.
-- Each line is a margin and whole names, so no name is cut, and each name is under its own
-  intensity's heading on the same page.
-- Every line fits the width, and every page the height. NOTES.md says how cells are counted.
+- Each line but the closing one is a margin and whole names, so no name is cut, and each name is
+  under its own intensity's heading on the same page.
+- Every line fits the width, the closing one too, and every page the height. NOTES.md says how cells
+  are counted.
 
 Proved, about what's refused:
 - On a screen at least `captions_safe_width` wide and one line high, you get a bulletin unless two
-  different reports share an id, a correction has no report, or a standing report or the previous
-  bulletin gives an intensity to something that isn't a town in the atlas. Those are always refused.
+  different reports share an id, a correction has no report, a standing report or the previous
+  bulletin gives an intensity to something that isn't a town in the atlas, or a page limit has too
+  few lines or cells. Those are always refused.
 - The safe width is just what the atlas's longest town needs with a mark.
 - On any screen, a failure names a real fault. A screen is called too narrow only for a town that
-  has to be shown, and that doesn't fit with its mark.
+  is due, and that doesn't fit with its mark.
 - A list of places is refused if it isn't a tree or has a bad name. Otherwise it's refused only if
   a town's whole address could mean another place.
 
@@ -119,9 +164,12 @@ Only tested, by examples and against a plain model on random earthquakes, screen
 - The largest region that fits is used, even for towns that wouldn't fit by themselves, unless it
   has just one child or no unambiguous name.
 - Lines and pages are filled.
-- The wording of the headings and the characters of the marks. It's proved that no two are the same.
+- Which names get room under a page limit, and how many, and that all are shown if they fit.
+- The wording of the headings and of a closing line's intensities, and the characters of the marks.
+  It's proved that no two of a kind are the same.
 
 Which names are bad is only tested, and a character that's blank in your font may get through.
 
-test/hosts.sh runs the C caller on the demo, on bad or damaged input and on a whole country, and
-runs the example above. It needs cc and python3, and checks memory if there's valgrind.
+test/hosts.sh runs the C caller on the demo and a whole country, with and without limits, and on bad
+or damaged input. It runs the C example above too. It needs cc and python3, and checks memory if
+there's valgrind.

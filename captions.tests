@@ -283,3 +283,16 @@ test "a page limit and a screen can be as large as an Int" {
   expect drawn(compose(sample_atlas(), at(:four, [suzu]), [], screen, none, limits))
     == ["震度４＿＿珠洲市"]
 }
+
+test "a ward that has its city in its name airs under just that name" {
+  atlas = Atlas.new([
+    Place { code: 1, parent: none, name: "千葉県" },
+    Place { code: 2, parent: 1, name: "千葉市" },
+    Place { code: 3, parent: 2, name: "千葉市緑区" },
+    Place { code: 4, parent: none, name: "神奈川県" },
+    Place { code: 5, parent: 4, name: "横浜市" },
+    Place { code: 6, parent: 5, name: "横浜市緑区" },
+  ])
+  expect drawn(compose(atlas, at(:four, [3, 6]), [], Screen { width: 40, height: 2 }, none))
+    == ["震度４＿＿千葉市緑区＿横浜市緑区"]
+}
