@@ -1,7 +1,13 @@
 # Notes
 
 ## Open questions about the spec
-None.
+1. Short names clash with rule 4, since 釧路市 and 釧路町 would both be 釧路. The rule wins, and such
+   towns are written as they are without short names. Where a region in front would settle it, as in
+   長野県朝日 for 朝日村, would that be better? It's longer than the ending, so it isn't used.
+2. The demo's 能登町 and 加賀市 keep their endings, or the regions 石川県能登 and 石川県加賀 would read
+   as those towns, just as 富山県朝日 is a town. Is that wanted?
+3. 富山市 is 富山, though there's a 富山県, since only 市, 町 and 村 are ever left off. Could viewers
+   take it for the prefecture?
 
 ## Rules that must always hold
 A town's *told* intensity is the one that it was last shown with, however many bulletins ago. It has
@@ -13,7 +19,7 @@ isn't below the lowest intensity, if the caller gave one.
 2. A due town is either on the pages once, under its corrected intensity, or left out under a
    truthful closing line. No other town is shown, and none with shaking that it didn't report.
 3. A region's name replaces its towns only when all of them are due and reported the same intensity.
-4. A name on the screen means one place only.
+4. A name on the screen means one place only, with short names too.
 5. A place name is never cut across lines.
 6. Every line fits its width, the closing line too, with a full-width character as two cells. Every
    page fits its height, and a bulletin never has more pages than its limit.
@@ -48,6 +54,15 @@ isn't below the lowest intensity, if the caller gave one.
   name doesn't fit on a line. Its contents are shown instead.
 - A name is refused if it's empty, has a space or an invisible character, or starts with an accent,
   a voicing mark or a mark for a change. Any visible character is allowed, whatever the font has.
+
+**Short names**
+- An atlas with short names shows a town without a last 市, 町 or 村, if at least four cells of its
+  own name remain. Regions' names are whole, and the same ones go in front of the same towns.
+- A town keeps its ending if the shorter text could mean a place with other towns, either as it
+  stands or with 市, 町 or 村 after it. That place may be a region, as 川崎市 is for 川崎町, or a town
+  that keeps its own ending or hasn't reported.
+- It also keeps it if a name that can go on air whole, for other towns, could then mean it.
+- An ending with a variation selector after it stays, since it isn't the last character.
 
 **Pages**
 - Places with the same intensity are in the order of the caller's hierarchy.
