@@ -1,5 +1,6 @@
 // Holds the places that captions can name.
 
+import ./endings
 import ./hierarchy { Node, Place }
 import ./names { Glossary }
 import ./problem { PlaceProblem }
@@ -145,6 +146,14 @@ export fn Atlas.new(places: [Place]) -> Atlas fails PlaceProblem {
   }
 
   Atlas { areas, towns }
+}
+
+// Makes an atlas as `new` does, but shows towns without a last 市, 町 or 村. A town keeps its
+// ending if less than four cells of its name would remain, or if a name could then mean two places.
+export fn Atlas.with_short_names(places: [Place]) -> Atlas fails PlaceProblem {
+  full = Atlas.new(places)
+  nodes = hierarchy.arrange(places)
+  Atlas { areas: endings.leave_off(full.areas, Glossary.new(nodes)), towns: full.towns }
 }
 
 // The glossary judges a label by the nodes, and they say just what the caller's list does.

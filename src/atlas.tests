@@ -1,5 +1,5 @@
-// Returns the labels for the places in some paths such as "東京都/府中市".
-fn labels(paths: [Str]) -> List<Text> {
+// Returns the places in some paths such as "東京都/府中市".
+fn places_in(paths: [Str]) -> List<Place> {
   var places = List<Place>(), codes = Map<Text, Int>()
   for path in paths {
     var parent: Int? = none, prefix = ""
@@ -11,7 +11,13 @@ fn labels(paths: [Str]) -> List<Text> {
     }
   }
 
-  Atlas.new(places).areas.map(area => area.label)
+  places
+}
+
+fn labels(paths: [Str]) -> List<Text> { Atlas.new(places_in(paths)).areas.map(area => area.label) }
+
+fn short_labels(paths: [Str]) -> List<Text> {
+  Atlas.with_short_names(places_in(paths)).areas.map(area => area.label)
 }
 
 test "a name that only one place has is left alone" {
@@ -111,3 +117,61 @@ test "a name that would look like a change is refused" {
 }
 
 expect labels(["\u{e000}町"]) == ["\u{e000}町"]
+
+test "a short name lacks one ending, and no other character" {
+  expect short_labels(["輪島市", "志賀町", "白馬村", "四日市市", "大町市", "千代田区", "市川"])
+    == ["輪島", "志賀", "白馬", "四日市", "大町", "千代田区", "市川"]
+}
+
+test "a short name has at least four cells of its own" {
+  expect short_labels(["ABCD町", "ﾂｸﾊﾞ市"]) == ["ABCD", "ﾂｸﾊﾞ"]
+  name = each("町", "津市", "ﾆｾｺ町", "葛\u{e0100}市", "ハ\u{3099}村")
+  expect short_labels([name]) == [name]
+  expect short_labels(["甲県/{name}", "乙県/{name}"]) == ["甲県{name}", "乙県{name}"]
+}
+
+expect short_labels(["輪島市\u{e0100}"]) == ["輪島市\u{e0100}"]
+
+test "a region's name is never short, and stays in front of the same towns" {
+  expect short_labels(["横浜市/本町村", "横浜市/緑区", "川崎市/本町村"])
+    == ["横浜市", "横浜市本町", "緑区", "川崎市本町"]
+}
+
+test "towns that only their endings tell apart keep them" {
+  expect short_labels(["北海道/釧路市", "北海道/釧路町", "北海道/根室市"])
+    == ["北海道", "釧路市", "釧路町", "根室"]
+  expect short_labels(["東京都/府中市", "広島県/府中市", "広島県/府中町"])
+    == ["東京都府中", "広島県", "広島県府中市", "府中町"]
+  expect short_labels(["富山県/朝日町", "山形県/朝日町", "長野県/朝日村"])
+    == ["富山県朝日", "山形県朝日", "朝日村"]
+}
+
+test "towns keep their endings if the rest only differs in how it's encoded" {
+  (a, b) = each(("ニセコ村", "ﾆｾｺ町"), ("鎌ケ谷市", "鎌ヶ谷町"), ("釧路市", "釧路町\u{e0100}"))
+  expect short_labels([a, b]) == [a, b]
+}
+
+test "a short name is never another place's whole name" {
+  expect short_labels(["能登/能登町", "能登/輪島市"]) == ["能登", "能登町", "輪島"]
+  expect short_labels(["大町市", "大町"]) == ["大町市", "大町"]
+  expect short_labels(["四日市市", "四日市"]) == ["四日市市", "四日"]
+}
+
+test "a short name can't be read as a region and another town" {
+  expect short_labels(["東/村山町", "東村山市"]) == ["村山", "東村山市"]
+}
+
+test "a town isn't shortened to what viewers would take for a city of wards" {
+  expect short_labels(["川崎市/幸区", "川崎市/中原区", "川崎町"])
+    == ["川崎市", "幸区", "中原区", "川崎町"]
+}
+
+test "a region with just this town doesn't stop it from being short" {
+  expect short_labels(["東京都/新島/新島村"]) == ["新島"]
+}
+
+test "short names neither save a bad list of places nor spoil a good one" {
+  expect short_labels(["府中市", "広島県/府中市"]) fails :same_name(0)
+  expect short_labels(["甲県/輪 島市"]) fails :bad_name(1)
+  expect short_labels(["府中町", "広島県/府中市"]) == ["府中町", "府中市"]
+}

@@ -180,7 +180,7 @@ pub spec fn Glossary.is_misleading(self, text: Str, towns: [Int]) -> Bool {
   }
 }
 
-fn Glossary.could_mislead(self, text: Str, towns: [Int]) -> Bool {
+pub fn Glossary.could_mislead(self, text: Str, towns: [Int]) -> Bool {
   claim result == @is_misleading(text, towns)
 
   key = reading_key(text)
