@@ -166,6 +166,25 @@ test "a town isn't shortened to what viewers would take for a city of wards" {
     == ["川崎市", "幸区", "中原区", "川崎町"]
 }
 
+test "a town keeps its ending if another place's name would read as its short one" {
+  expect short_labels(["石川県/石川県能登/能登町", "石川県/石川県能登/輪島市"])
+    == ["石川県能登", "能登町", "輪島"]
+  expect short_labels(["甲県/朝日町", "乙県/朝日町", "丙県/朝日"])
+    == ["甲県朝日町", "乙県朝日町", "朝日"]
+}
+
+test "a name that never goes on air doesn't stop a town from being short" {
+  expect short_labels(["石川県/能登町", "石川県/石川県能登/輪島市"]) == ["石川県", "能登", "輪島"]
+  expect short_labels(["甲県/四日市市", "乙県/四日市市", "丙県/四日市"])
+    == ["甲県四日市", "乙県四日市", "四日"]
+}
+
+test "a town that has to keep its ending can make others keep theirs" {
+  paths: List<Str> = ["甲県/四日市市", "乙県/四日市市", "丙県/四日市", "丁郡/丙県四日"]
+  expect short_labels(each(paths, paths.reversed())).sorted()
+    == ["丙県四日", "乙県四日市市", "四日市", "甲県四日市市"]
+}
+
 test "a region with just this town doesn't stop it from being short" {
   expect short_labels(["東京都/新島/新島村"]) == ["新島"]
 }

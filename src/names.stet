@@ -221,6 +221,27 @@ fn Glossary.has_rival(self, index: Index, key: [u8], text: Str, towns: [Int]) ->
   listed.any(at => @nodes[at].towns != towns and could_mean(text, @nodes[at]))
 }
 
+// Returns the codes of the places that make a text misleading, some perhaps more than once. There
+// may be very many, so `could_mislead` doesn't use this.
+pub fn Glossary.rivals(self, text: Str, towns: [Int]) -> List<Int> {
+  key = reading_key(text)
+  var codes = @rivals_in(@by_name, key, text, towns)
+  for start in 0..key.size {
+    codes.append(@rivals_in(@by_region_and_name, key.bytes[start..], text, towns))
+  }
+
+  codes
+}
+
+fn Glossary.rivals_in(self, index: Index, key: [u8], text: Str, towns: [Int]) -> List<Int> {
+  proved require is_within(index, @nodes)
+
+  listed = index.get(key) else return []
+  listed
+    .filter(at => @nodes[at].towns != towns and could_mean(text, @nodes[at]))
+    .map(at => @nodes[at].code)
+}
+
 // A name after the names of all its regions.
 pub spec fn address_of(name: [u8], outer_names: [Text]) -> [u8] {
   outer_names.flat_map(outer_name => outer_name.bytes) + name
