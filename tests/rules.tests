@@ -11,7 +11,13 @@ import ../src/limits as limiting { Limits }
 import ../src/problem { Problem }
 import ../src/reports { Correction, Intensity, Report }
 
-data Quake { places: List<Place>, reports: List<Report> = [], corrections: List<Correction> = [] }
+data Quake {
+  places: List<Place>,
+  reports: List<Report> = [],
+  corrections: List<Correction> = [],
+  // The towns that are shown without their endings.
+  short_towns: List<Int> = [],
+}
 
 // An atlas takes its shared names from one of these. They often clash, since some are others joined
 // together, and some differ only in their form.
@@ -59,6 +65,13 @@ fn random_places(edit rng: random.Rng, may_share_names: Bool, most: Int = 16) ->
 
   rng.shuffle(edit places)
   places
+}
+
+// Gives most names an ending and some two, whether they're towns or regions.
+fn Quake.add_endings(edit self, edit rng: random.Rng) {
+  for edit place in @places {
+    place.name.add(["", "", "区", "市", "市", "町", "町", "村", "市市", "町市"][rng.below(10)])
+  }
 }
 
 // Most reports agree, so that whole regions often do.
@@ -267,7 +280,7 @@ fn expect_true_entries(entries: [Entry], quake: Quake, viewer: Viewer, due: [Int
     (change, mark) = quake.change_since(viewer, entry.place)
     expect entry.change == change
     label = entry.text.strip_prefix(mark) else panic("{entry.text} lacks its mark")
-    expect label.ends_with(quake.place(entry.place).name)
+    expect label.ends_with(quake.shown_name(entry.place))
     expect_one_meaning(label, entry.place, quake)
   }
 }
@@ -302,8 +315,26 @@ fn Quake.meanings_of(self, label: Str) -> List<Place> {
   namesakes.filter(place => @short_addresses(place.code).any(form => reading(form) == wanted))
 }
 
+fn without_last(text: Str) -> Text {
+  chars = text.char_list()
+  chars[..chars.size - 1].map(c => "{c}").join("")
+}
+
+fn Quake.shown_name(self, code: Int) -> Text {
+  name = @place(code).name
+  if @short_towns.has(code) { without_last(name) } else { name }
+}
+
+// Returns the short towns that a viewer could take a label for.
+fn Quake.short_meanings_of(self, label: Str) -> List<Place> {
+  @short_towns.map(town => @place(town)).filter(town => {
+    @short_addresses(town.code).any(form => reading(without_last(form)) == reading(label))
+  })
+}
+
+// A viewer knows a short town by its whole name too.
 fn expect_one_meaning(label: Str, code: Int, quake: Quake) {
-  fits = quake.meanings_of(label)
+  fits = quake.meanings_of(label) + quake.short_meanings_of(label)
   expect fits.any(place => place.code == code)
   expect fits.all(place => quake.towns_in(place.code) == quake.towns_in(code))
 }
@@ -311,7 +342,7 @@ fn expect_one_meaning(label: Str, code: Int, quake: Quake) {
 // With no shared names, a due region is passed over only if it's too wide, or has just one child.
 fn expect_shortest(entries: [Entry], quake: Quake, viewer: Viewer, due: [Int], screen: Screen) {
   for entry in entries {
-    expect entry.text == quake.change_since(viewer, entry.place).1 + quake.place(entry.place).name
+    expect entry.text == quake.change_since(viewer, entry.place).1 + quake.shown_name(entry.place)
     if entry.intensity is none { continue }
     for region in quake.regions_around(entry.place) {
       agrees = quake.towns_in(region)
@@ -328,13 +359,40 @@ fn Quake.children_of(self, parent: Int?) -> List<Int> {
 }
 
 // Returns none for a region that's never named, or a town that can't be.
-fn Quake.label_of(self, code: Int) -> Text? {
+fn Quake.whole_label_of(self, code: Int) -> Text? {
   if @children_of(code).size == 1 { return none }
   for form in @forms_of(code) {
     if @meanings_of(form).all(other => @towns_in(other.code) == @towns_in(code)) { return form }
   }
 
   none
+}
+
+fn Quake.label_of(self, code: Int) -> Text? {
+  label = try @whole_label_of(code)
+  if @short_towns.has(code) { without_last(label) } else { label }
+}
+
+// Shortens the towns that the ticket says to, except where a name could then mean two places.
+fn Quake.shorten_names(edit self) {
+  @short_towns = @towns().filter(town => {
+    name = @place(town).name
+    label = @whole_label_of(town) else panic("town {town} has no label")
+    guesses = ["", "市", "町", "村"].flat_map(ending => @meanings_of(without_last(label) + ending))
+    name.char_list().last() is some('市' | '町' | '村')
+      and cells(without_last(name)) >= 4
+      and guesses.all(guess => @towns_in(guess.code) == [town])
+  })
+
+  loop {
+    mistaken = @places.flat_map(place => {
+      label = @label_of(place.code) else return List<Place>()
+      @short_meanings_of(label).filter(town => @towns_in(place.code) != [town.code])
+    })
+
+    if mistaken.is_empty() { return }
+    @short_towns.retain(code => not mistaken.any(town => town.code == code))
+  }
 }
 
 data Name { place: Int, text: Text }
@@ -517,11 +575,24 @@ fn checked_atlas(edit quake: Quake) -> Atlas {
     }
 
     expect unclear.is_empty()
-    for area in atlas.areas { expect_one_meaning(area.label, area.code, quake) }
-    expect Set.of(atlas.areas.map(area => reading(area.label))).size == atlas.areas.size
-    expect captions.safe_width(atlas) == quake.safe_width()
+    expect_clear_names(atlas, quake)
     return atlas
   }
+}
+
+fn expect_clear_names(atlas: Atlas, quake: Quake) {
+  for area in atlas.areas { expect_one_meaning(area.label, area.code, quake) }
+  expect Set.of(atlas.areas.map(area => reading(area.label))).size == atlas.areas.size
+  expect captions.safe_width(atlas) == quake.safe_width()
+}
+
+// Returns an atlas with whole names, and one with short names, which the model then goes by.
+fn checked_short_atlas(edit quake: Quake) -> (Atlas, Atlas) {
+  whole = checked_atlas(edit quake)
+  short = Atlas.with_short_names(quake.places)
+  quake.shorten_names()
+  expect_clear_names(short, quake)
+  (whole, short)
 }
 
 test "every name in an atlas means one place" (seed: u32) {
@@ -636,4 +707,46 @@ test "a bulletin can follow one from another atlas" (seed: u32, may_share_names:
 
 test "a bulletin with limits can follow one from another atlas" (seed: u32, may_share_names: Bool) {
   check_changing_atlas(seed, may_share_names, random_limits)
+}
+
+test "short names are those that the model gives, and each means one place" (seed: u32) {
+  var rng = random.new(seed)
+  for _ in 0..10 {
+    var quake = Quake { places: random_places(edit rng, true) }
+    quake.add_endings(edit rng)
+    (_, atlas) = checked_short_atlas(edit quake)
+    for place in quake.places {
+      area = atlas.areas.first_where(area => area.code == place.code)
+      expect area?.label == quake.label_of(place.code)
+    }
+  }
+}
+
+fn without_text(bulletin: Bulletin) -> List<Entry> {
+  all_entries(bulletin).map(entry => Entry { ..entry, text: "" })
+}
+
+test "bulletins with short names keep every rule, and say what whole names would" (
+  seed: u32,
+  may_share_names: Bool,
+) {
+  var rng = random.new(seed)
+  var quake = Quake { places: random_places(edit rng, may_share_names) }
+  quake.add_endings(edit rng)
+  (whole, short) = checked_short_atlas(edit quake)
+  var viewer = Viewer {}
+  for _ in 0..5 {
+    quake.add_news(edit rng)
+    screen = random_screen(edit rng, quake.safe_width())
+    limits = random_limits(edit rng)
+    bulletin = checked_bulletin(short, quake, screen, viewer, limits) else continue
+    if limits.pages is none and screen.width >= captions.safe_width(whole) {
+      previous = viewer.seen.last()
+      long = captions.compose(whole, quake.reports, quake.corrections, screen, previous, limits)
+      expect without_text(bulletin) == without_text(long)
+      expect bulletin.remembered == long.remembered and bulletin.pages.size <= long.pages.size
+    }
+
+    viewer.seen.push(bulletin)
+  }
 }
