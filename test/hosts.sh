@@ -42,16 +42,25 @@ for reports in '' 'report 1 17204 7\n'; do
   refused "limit, which needs a width of 28" "${reports}pages 2\nair\n" demo/places.txt 27 2
 done
 
+for word in long Short shorter ''; do
+  refused "only short can follow the height" 'air\n' demo/places.txt 40 4 "$word"
+done
+refused "usage" 'air\n' demo/places.txt 40 4 short short
+
 printf '1 2 輪島市\n' > $out/orphan.txt
 refused "the parent of place 1 isn't in the list" '' $out/orphan.txt 40 4
+refused "the parent of place 1 isn't in the list" '' $out/orphan.txt 40 4 short
 
 printf '1 - 北海道\n2 1 泊村\n3 1 根室\n4 3 泊村\n' > $out/unclear.txt
 refused "the name of town 2 could mean another place" '' $out/unclear.txt 40 4
+refused "the name of town 2 could mean another place" '' $out/unclear.txt 40 4 short
 
 printf '1 - \227\326\223\207\n' > $out/shift_jis.txt
 refused "UTF-8" '' $out/shift_jis.txt 40 4
+refused "UTF-8" '' $out/shift_jis.txt 40 4 short
 
 python3 -B test/limits.py $checked $out/caption
+python3 -B test/short.py $out $checked $out/caption
 python3 -B test/damaged.py $out/caption $out
 python3 -B test/nationwide.py $out/caption $out
 

@@ -18,6 +18,7 @@ HEADINGS = ["震度１", "震度２", "震度３", "震度４", "震度５弱", 
 rng = random.Random(1)
 places, feed = [], []
 towns_by_label = {}
+short_labels = {}
 levels = {}
 
 
@@ -37,7 +38,11 @@ for p in range(prefecture_count):
             is_shared = r == 0 and t == 0
             name = "朝日町" if is_shared else f"{len(places)}町"
             town = add_place(region, name)
-            for label in prefecture_name + name if is_shared else name, region_name, prefecture_name:
+            own_label = prefecture_name + name if is_shared else name
+            # It takes four digits to fill four cells.
+            if is_shared or town >= 1000:
+                short_labels[own_label] = own_label[:-1]
+            for label in own_label, region_name, prefecture_name:
                 towns_by_label.setdefault(label, []).append(town)
             for _ in range(2 + t % 2):
                 level = rng.randrange(9) if rng.random() < 0.05 else p % 9
@@ -58,11 +63,13 @@ for town, level in levels.values():
     expected[town] = max(level, expected.get(town, 0))
 
 
-def check(limit):
+def check(limit, is_short):
     """Checks the second bulletin, and returns how many pages it has."""
+    labels = short_labels if is_short else {}
+    towns_by_name = {labels.get(label, label): towns for label, towns in towns_by_label.items()}
     start = time.monotonic()
     output = subprocess.run(
-        [caller, f"{folder}/nation.txt", str(WIDTH), str(HEIGHT)],
+        [caller, f"{folder}/nation.txt", str(WIDTH), str(HEIGHT)] + (["short"] if is_short else []),
         input=(f"pages {limit}\n" if limit else "") + "".join(feed),
         stdout=subprocess.PIPE, encoding="utf-8", check=True,
     ).stdout
@@ -82,7 +89,7 @@ def check(limit):
             if heading := line[:4].strip():
                 level = HEADINGS.index(heading)
             for name in line[4:].split():
-                shown += [(town, level) for town in towns_by_label[name.lstrip("＋↑↓＊")]]
+                shown += [(town, level) for town in towns_by_name[name.lstrip("＋↑↓＊")]]
 
     left_out = []
     if limit:
@@ -93,10 +100,12 @@ def check(limit):
 
     assert sorted(shown + left_out) == sorted(expected.items()), "a town is missing, repeated or at the wrong intensity"
     assert all(a[1] >= b[1] for a, b in zip(shown, shown[1:])), "weaker shaking came first"
-    print(f"{len(expected)} towns, {len(levels)} reports, {len(pages)} pages: two bulletins in {seconds * 1000:.0f} ms")
+    kind = "short" if is_short else "whole"
+    print(f"{len(expected)} towns, {kind} names, {len(levels)} reports, {len(pages)} pages: two bulletins in {seconds * 1000:.0f} ms")
     return len(pages)
 
 
-page_count = check(None)
-for limit in 1, page_count // 2, page_count - 1:
-    check(limit)
+for is_short in False, True:
+    page_count = check(None, is_short)
+    for limit in 1, page_count // 2, page_count - 1:
+        check(limit, is_short)

@@ -1,6 +1,8 @@
 // A small caller, which stands in for the graphics program.
 //
-//     caption PLACES WIDTH HEIGHT < FEED
+//     caption PLACES WIDTH HEIGHT [short] < FEED
+//
+// With short, towns are shown without a last 市, 町 or 村, where that's still clear.
 //
 // PLACES has a line "CODE PARENT NAME" for each place, with - for no parent. FEED has these lines:
 //
@@ -77,7 +79,7 @@ static captions_Intensity parse_intensity(const char *word) {
   return 0;
 }
 
-static captions_Atlas load_atlas(const char *path) {
+static captions_Atlas load_atlas(const char *path, bool has_short_names) {
   FILE *file = fopen(path, "r");
   if (!file) die(path, strerror(errno));
 
@@ -101,7 +103,8 @@ static captions_Atlas load_atlas(const char *path) {
   // Without captions_TRY, a name that isn't UTF-8 would abort the program.
   captions_AtlasOrPlaceProblem made;
   captions_PlaceSlice all = {places, count};
-  if (captions_TRY(NULL, made = captions_Atlas_new(all)) != captions_RETURNED) {
+  if (captions_TRY(NULL, made = has_short_names ? captions_Atlas_with_short_names(all) : captions_Atlas_new(all)) !=
+      captions_RETURNED) {
     die("can't load the places, whose names have to be UTF-8", captions_stopped());
   }
   if (made.kind == captions_AtlasOrPlaceProblem_failed) refuse(captions_explain_place(&made.failed));
@@ -125,9 +128,11 @@ static void print_bulletin(const captions_Bulletin *bulletin, int number) {
 }
 
 int main(int argc, char **argv) {
-  if (argc != 4) die("usage", "caption PLACES WIDTH HEIGHT < FEED");
+  if (argc != 4 && argc != 5) die("usage", "caption PLACES WIDTH HEIGHT [short] < FEED");
+  bool has_short_names = argc == 5;
+  if (has_short_names && strcmp(argv[4], "short") != 0) die("only short can follow the height", argv[4]);
   captions_Screen screen = {.width = parse_number(argv[2]), .height = parse_number(argv[3])};
-  captions_Atlas atlas = load_atlas(argv[1]);
+  captions_Atlas atlas = load_atlas(argv[1], has_short_names);
 
   // It's better to learn this now than during an earthquake.
   long long safe_width = captions_safe_width(&atlas);

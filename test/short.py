@@ -1,0 +1,92 @@
+"""Runs the C caller with short names.
+
+    short.py FOLDER COMMAND...
+"""
+import subprocess
+import sys
+
+folder, command = sys.argv[1], sys.argv[2:]
+with open("demo/feed.txt", encoding="utf-8") as file:
+    REPORTS = ", ".join([line.strip() for line in file if line.startswith("report")][:26])
+TOP = ["震度７　　志賀", "震度６強　七尾　輪島　珠洲　穴水"]
+
+
+def check(*steps, places="demo/places.txt", width=32, height=2, setting=("short",), errors=(), status=0):
+    """Each step has what the feed says before an `air`, and the lines of that bulletin."""
+    feed, expected = [], []
+    for number, (commands, lines) in enumerate(steps, 1):
+        feed += commands.split(", ") + ["air"]
+        pages = [lines[at:at + height] for at in range(0, len(lines), height)]
+        for at, page in enumerate(pages, 1):
+            expected += [f"[bulletin {number}, page {at} of {len(pages)}]"] + page
+    done = subprocess.run(
+        [*command, places, str(width), str(height), *setting],
+        input="\n".join(feed), capture_output=True, encoding="utf-8",
+    )
+    assert done.stdout.splitlines() == expected, done.stdout
+    assert done.stderr.splitlines() == [f"caption: {error}" for error in errors], done.stderr
+    assert done.returncode == status, done.returncode
+
+
+def saved(places):
+    with open(f"{folder}/short.txt", "w", encoding="utf-8") as file:
+        file.write(places.replace(", ", "\n"))
+    return file.name
+
+
+def reports(towns, intensity):
+    return ", ".join(f"report {town} {town} {intensity}" for town in towns)
+
+
+check((f"{REPORTS}, lowest 5+", TOP + ["震度６弱　中能登", "震度５強　羽咋　宝達志水", "震度５強　富山県西部"]))
+
+# More towns fit within a page limit.
+check((f"{REPORTS}, pages 2", TOP + ["震度６弱　中能登", "ほか20市区町村　震度５強以下"]))
+check(
+    (f"{REPORTS}, pages 2", [
+        "震度７　　志賀町", "震度６強　七尾市　輪島市　珠洲市", "震度６強　穴水町", "ほか21市区町村　震度６弱以下",
+    ]),
+    setting=(),
+)
+
+# A name is the same with a mark, and under 取り消し.
+check(
+    (f"{REPORTS}, lowest 6-", TOP + ["震度６弱　中能登"]),
+    ("correct 3 7, correct 2 6-, withdraw 6, report 27 16205 6-",
+     ["震度７　　↑輪島　志賀", "震度６強　珠洲　穴水", "震度６弱　↓七尾　＋氷見", "取り消し　中能登"]),
+)
+
+# The safe width, and a screen that's too narrow, go by the short names.
+ASAHI = ("report 1 16343 4", ["震度４　　富山県朝日"])
+check(ASAHI, ("report 2 6323 3", ["震度４　　富山県朝日", "震度３　　＋山形県朝日"]), width=22)
+check(
+    ASAHI, ("report 2 6323 3", []), width=21, status=1,
+    errors=["warning: some towns need 22 cells", "the screen is too narrow for the name of town 6323"],
+)
+
+# Only 市, 町 or 村 is left off, and only if four cells remain.
+check(
+    (reports([11, 12, 21, 22, 23, 31], 4), ["震度４　　津市　四日市　大町　白馬　栄村", "　　　　　千代田区"]),
+    width=40, height=4, places=saved(
+        "1 - 三重県, 11 1 津市, 12 1 四日市市, 13 1 菰野町, "
+        "2 - 長野県, 21 2 大町市, 22 2 白馬村, 23 2 栄村, 24 2 松本市, "
+        "3 - 東京都, 31 3 千代田区, 32 3 八王子市"
+    ),
+)
+
+# A region's name is whole.
+check(
+    (reports([11, 12, 13, 2], 3), ["震度３　　相模原市　厚木"]),
+    width=40, height=4,
+    places=saved("1 - 相模原市, 11 1 相模原市緑区, 12 1 相模原市中央区, 13 1 相模原市南区, 2 - 厚木市"),
+)
+
+# 釧路 could be either town, even while just one has reported.
+check(
+    (reports([11, 13], 4), ["震度４　　釧路市　根室"]),
+    (reports([12], 3), ["震度４　　釧路市　根室", "震度３　　＋釧路町"]),
+    places=saved("1 - 北海道, 11 1 釧路市, 12 1 釧路町, 13 1 根室市"),
+)
+
+# The regions 石川県能登 and 石川県加賀 mustn't read as towns.
+check((reports([17204, 17463, 17206], 4), ["震度４　　輪島　能登町　加賀市"]))
