@@ -93,6 +93,15 @@ export fn Atlas.new(places: [Place]) -> Atlas fails PlaceProblem {
     every area in result.areas { is_unambiguous(area.label, area.towns, places) }
   }
 
+  // A town's area has just that town, and no place has two areas.
+  claim if succeeds {
+    every area in result.areas {
+      if hierarchy.is_town(area.code, places) { area.towns == [area.code] }
+    }
+  }
+
+  claim if succeeds { result.areas.all_distinct(area => area.code) }
+
   // A list that isn't a tree or has a bad name is refused, and a refusal names a real fault.
   claim if succeeds {
     (every problem: PlaceProblem { not hierarchy.has_fault(places, problem) })
@@ -126,6 +135,10 @@ export fn Atlas.new(places: [Place]) -> Atlas fails PlaceProblem {
   for at, node in nodes {
     invariant every area in areas { area.towns.size >= 1 and is_from_places(area, places) }
 
+    invariant areas.all_distinct(area => area.code) and every area in areas {
+      any done in nodes[..at] { done.code == area.code }
+    }
+
     invariant every done in nodes[..at] {
       if hierarchy.is_town(done.code, places) { towns.has(done.code) }
     }
@@ -148,12 +161,190 @@ export fn Atlas.new(places: [Place]) -> Atlas fails PlaceProblem {
   Atlas { areas, towns }
 }
 
+// Whether a viewer could take a label for this place, with its ending left off.
+pub spec fn could_be_short_for(label: Str, place: Place, places: [Place]) -> Bool {
+  any text: Text {
+    endings.is_stem_of(label, text) and could_mean(text, place, places)
+  }
+}
+
+// Whether a place is a town whose name has an ending, and at least four cells before it.
+pub spec fn is_long_town(code: Int, places: [Place]) -> Bool {
+  hierarchy.is_town(code, places)
+    and any place in places { place.code == code and endings.is_long(place.name) }
+}
+
+// Whether a label without its ending could mean no other towns, whichever ending a viewer supplies.
+pub spec fn is_clear_stem(stem: Str, towns: [Int], places: [Place]) -> Bool {
+  is_unambiguous(stem, towns, places) and every place in places {
+    if could_be_short_for(stem, place, places) { hierarchy.are_towns_of(towns, place.code, places) }
+  }
+}
+
+// Whether an area's label could be taken for the short name of a town, and isn't just that town's.
+pub spec fn could_be_taken_for(area: Area, town: Int, places: [Place]) -> Bool {
+  area.towns != [town] and any place in places {
+    place.code == town and could_be_short_for(area.label, place, places)
+  }
+}
+
 // Makes an atlas as `new` does, but shows towns without a last 市, 町 or 村. A town keeps its
 // ending if less than four cells of its name would remain, or if a name could then mean two places.
 export fn Atlas.with_short_names(places: [Place]) -> Atlas fails PlaceProblem {
-  full = Atlas.new(places)
+  // The same lists are accepted, and only the labels differ.
+  claim if Atlas.new(places) fails refusal { fails problem and problem == refusal }
+  claim if Atlas.new(places) returns whole {
+    succeeds
+      and result.towns == whole.towns
+      and result.areas.size == whole.areas.size
+      and every at, area in whole.areas {
+        result.areas[at].code == area.code and result.areas[at].towns == area.towns
+      }
+  }
+
+  // Only a long town loses anything, and that's just its ending. What's left means no other place.
+  claim if succeeds and Atlas.new(places) returns whole {
+    every at, area in whole.areas {
+      label = result.areas[at].label
+      label == area.label
+        or (is_long_town(area.code, places)
+          and endings.is_stem_of(label, area.label)
+          and is_clear_stem(label, area.towns, places))
+    }
+  }
+
+  // Such a town keeps its ending if a whole label could be taken for it, and only then.
+  claim if succeeds and Atlas.new(places) returns whole {
+    every at, area in whole.areas {
+      may_be_short = is_long_town(area.code, places) and any stem: Text {
+        endings.is_stem_of(stem, area.label) and is_clear_stem(stem, area.towns, places)
+      }
+
+      if may_be_short {
+        (result.areas[at].label == area.label) == any other_at, other in whole.areas {
+          result.areas[other_at].label == other.label
+            and could_be_taken_for(other, area.code, places)
+        }
+      }
+    }
+  }
+
+  claim terminates
+  claim never panics
+
+  whole = Atlas.new(places)
   nodes = hierarchy.arrange(places)
-  Atlas { areas: endings.leave_off(full.areas, Glossary.new(nodes)), towns: full.towns }
+  glossary = Glossary.new(nodes)
+
+  // The glossary says just what the caller's list does.
+  prove every area in whole.areas {
+    endings.is_long_town(area.code, glossary) == is_long_town(area.code, places)
+  } by {
+    long_towns_agree(area.code, glossary, places)
+  }
+
+  prove every area in whole.areas {
+    every stem: Text {
+      if is_long_town(area.code, places) {
+        endings.is_clear(stem, area.towns, glossary) == is_clear_stem(stem, area.towns, places)
+      }
+    }
+  } by {
+    if is_long_town(area.code, places) { clear_stems_agree(stem, area.code, glossary, places) }
+  }
+
+  prove every area in whole.areas {
+    every town: Int {
+      if is_long_town(town, places) {
+        endings.could_be_short_for(area.label, area.towns, town, glossary)
+          == could_be_taken_for(area, town, places)
+      }
+    }
+  } by {
+    if is_long_town(town, places) { mistakes_agree(area, town, glossary, places) }
+  }
+
+  Atlas { areas: endings.leave_off(whole.areas, glossary), towns: whole.towns }
+}
+
+// Whether a glossary has a true node for each place, and no others.
+spec fn is_glossary_of(glossary: Glossary, places: [Place]) -> Bool {
+  hierarchy.has_distinct_codes(places)
+    and (every place in places {
+      any node in glossary.nodes { node.code == place.code }
+    })
+    and every node in glossary.nodes {
+      hierarchy.has_listed_names(node, places)
+        and hierarchy.are_towns_of(node.towns, node.code, places)
+        and if hierarchy.is_town(node.code, places) { node.towns == [node.code] }
+    }
+}
+
+proof fn long_towns_agree(code: Int, glossary: Glossary, places: [Place]) {
+  require is_glossary_of(glossary, places)
+  claim endings.is_long_town(code, glossary) == is_long_town(code, places)
+
+  prove every node in glossary.nodes {
+    if node.towns == [node.code] { node.towns.count_of(node.code) == 1 }
+  }
+}
+
+proof fn meanings_agree(glossary: Glossary, places: [Place]) {
+  require is_glossary_of(glossary, places)
+  claim every node in glossary.nodes {
+    every place in places {
+      every text: Text {
+        if place.code == node.code {
+          could_mean(text, place, places) == names.reads_as(text, node.name, node.outer_names)
+        }
+      }
+    }
+  }
+
+  prove every node in glossary.nodes {
+    every outer_names: List<Text> {
+      if hierarchy.are_outer_names(outer_names, node.code, places) {
+        outer_names == node.outer_names
+      }
+    }
+  }
+}
+
+proof fn misleading_agrees(text: Str, town: Int, glossary: Glossary, places: [Place]) {
+  require is_glossary_of(glossary, places)
+  claim glossary.is_misleading(text, [town]) == not is_unambiguous(text, [town], places)
+
+  meanings_agree(glossary, places)
+  prove every node in glossary.nodes {
+    hierarchy.are_towns_of([town], node.code, places) == (node.towns == [town])
+  } by {
+    if hierarchy.are_towns_of([town], node.code, places) { only_town(node.towns, town) }
+  }
+}
+
+proof fn only_town(towns: [Int], town: Int) {
+  require every code: Int { towns.count_of(code) == [town].count_of(code) }
+  claim towns == [town]
+}
+
+proof fn clear_stems_agree(stem: Str, town: Int, glossary: Glossary, places: [Place]) {
+  require is_glossary_of(glossary, places)
+  claim endings.is_clear(stem, [town], glossary) == is_clear_stem(stem, [town], places)
+
+  misleading_agrees(stem, town, glossary, places)
+  prove every text: Text {
+    glossary.is_misleading(text, [town]) == not is_unambiguous(text, [town], places)
+  } by {
+    misleading_agrees(text, town, glossary, places)
+  }
+}
+
+proof fn mistakes_agree(area: Area, town: Int, glossary: Glossary, places: [Place]) {
+  require is_glossary_of(glossary, places), hierarchy.is_town(town, places)
+  claim endings.could_be_short_for(area.label, area.towns, town, glossary)
+    == could_be_taken_for(area, town, places)
+
+  meanings_agree(glossary, places)
 }
 
 // The glossary judges a label by the nodes, and they say just what the caller's list does.

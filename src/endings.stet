@@ -3,18 +3,89 @@
 import ./atlas { Area }
 import ./hierarchy { Node }
 import ./names { Glossary }
-import ./width { cells }
+import ./width { cells, cells_of }
 
 const endings: List<Text> = ["市", "町", "村"]
 
 // The cells of its own name that a town has to be left with.
 const least_cells = 4
 
+// Whether a text is a stem and then one of the endings.
+pub spec fn is_stem_of(stem: [u8], text: [u8]) -> Bool {
+  text == stem + "市".bytes or text == stem + "町".bytes or text == stem + "村".bytes
+}
+
+// Whether a name has an ending, and at least four cells before it.
+pub spec fn is_long(name: [u8]) -> Bool {
+  any stem: Text { is_stem_of(stem, name) and cells_of(stem) >= 4 }
+}
+
+pub spec fn is_long_town(code: Int, glossary: Glossary) -> Bool {
+  any node in glossary.nodes {
+    node.code == code and node.towns == [code] and is_long(node.name)
+  }
+}
+
+// Whether a label, with some ending after it, could mean this place and other towns than these.
+pub spec fn could_be_short_for(label: Str, towns: [Int], code: Int, glossary: Glossary) -> Bool {
+  opaque
+
+  any text: Text {
+    is_stem_of(label, text) and glossary.is_rival(code, text, towns)
+  }
+}
+
+// Whether a stem couldn't mean other towns than these, with an ending or without.
+pub spec fn is_clear(stem: Str, towns: [Int], glossary: Glossary) -> Bool {
+  opaque
+
+  not glossary.is_misleading(stem, towns) and every text: Text {
+    if is_stem_of(stem, text) { not glossary.is_misleading(text, towns) }
+  }
+}
+
+pub spec fn may_be_short(area: Area, glossary: Glossary) -> Bool {
+  is_long_town(area.code, glossary) and any stem: Text {
+    is_stem_of(stem, area.label) and is_clear(stem, area.towns, glossary)
+  }
+}
+
 // Returns the same areas, with a short label for each town that can have one.
 pub fn leave_off(areas: [Area], glossary: Glossary) -> List<Area> {
+  proved require areas.all_distinct(area => area.code)
+  claim result.size == areas.size
+  claim every at, area in areas {
+    result[at].code == area.code and result[at].towns == area.towns
+  }
+
+  claim every at, area in areas {
+    result[at].label == area.label
+      or (is_long_town(area.code, glossary)
+        and is_stem_of(result[at].label, area.label)
+        and is_clear(result[at].label, area.towns, glossary))
+  }
+
+  // A town that may be short is so, unless a whole label could be taken for it.
+  claim every at, area in areas {
+    if may_be_short(area, glossary) {
+      (result[at].label == area.label) == any other_at, other in areas {
+        result[other_at].label == other.label
+          and could_be_short_for(other.label, other.towns, area.code, glossary)
+      }
+    }
+  }
+
   long_towns = Set.of(glossary.nodes.filter(has_spare_ending).map(node => node.code))
   var short = Map<Int, Area>(), whole = List<Area>()
-  for area in areas {
+  prove every code: Int { long_towns.has(code) == is_long_town(code, glossary) }
+  for at, area in areas {
+    invariant every code, listed in short { listed.code == code and areas[..at].has(listed) }
+    invariant every listed in whole { areas[..at].has(listed) and not short.has(listed.code) }
+    invariant every done in areas[..at] {
+      short.has(done.code) == may_be_short(done, glossary)
+        and (short.has(done.code) or whole.has(done))
+    }
+
     if long_towns.has(area.code) and has_clear_stem(area, glossary) {
       short[area.code] = area
     } else {
@@ -22,32 +93,157 @@ pub fn leave_off(areas: [Area], glossary: Glossary) -> List<Area> {
     }
   }
 
+  spec allowed = short
+  spec first_whole = whole
   keep_apart(edit short, whole, glossary)
-  areas.map(area => {
+  prove every area: Area {
+    is_whole(area, first_whole, allowed, short) == (areas.has(area) and not short.has(area.code))
+  }
+
+  prove every area in areas {
+    if allowed.has(area.code) and not short.has(area.code) {
+      any other in areas {
+        not short.has(other.code)
+          and could_be_short_for(other.label, other.towns, area.code, glossary)
+      }
+    }
+  }
+
+  shown = areas.map(area => {
     if short.has(area.code) and stem_of(area.label) is some(label) {
       Area { ..area, label }
     } else {
       area
     }
   })
+
+  prove every at, area in areas { (shown[at].label == area.label) == not short.has(area.code) }
+  shown
 }
 
 // Takes out of `short` each town that a whole label could be taken for, as the region 石川県能登
 // could be for a short 能登町. That town's label is then whole too, and has to be checked in turn.
 fn keep_apart(edit short: Map<Int, Area>, take whole: List<Area>, glossary: Glossary) {
-  while whole.pop() is some(area) {
-    for town in endings.flat_map(ending => glossary.rivals(area.label + ending, area.towns)) {
-      if short.swap_remove(town) is some(kept) { whole.push(kept) }
+  claim only_loses(old short, short)
+  claim every area: Area {
+    if is_whole(area, old whole, old short, short) { is_apart(area, short, glossary) }
+  }
+
+  claim every town, _ in old short {
+    short.has(town) or is_mistakable(town, old whole, old short, short, glossary)
+  }
+
+  while not whole.is_empty() {
+    decreases short.size + whole.size
+    invariant only_loses(old short, short)
+    invariant every area in whole { is_whole(area, old whole, old short, short) }
+    invariant every area: Area {
+      if is_whole(area, old whole, old short, short) {
+        whole.has(area) or is_apart(area, short, glossary)
+      }
     }
+
+    invariant every town, _ in old short {
+      short.has(town) or is_mistakable(town, old whole, old short, short, glossary)
+    }
+
+    area = whole.remove(whole.size - 1)
+    whole.append(take_out(edit short, short_meanings(area, glossary)))
   }
 }
 
+spec fn only_loses(before: Map<Int, Area>, after: Map<Int, Area>) -> Bool {
+  every town, area in after { before.get(town) == area }
+}
+
+// Whether an area was whole from the start, or has been taken out of the short ones.
+spec fn is_whole(area: Area, whole: [Area], before: Map<Int, Area>, after: Map<Int, Area>) -> Bool {
+  whole.has(area) or any town, listed in before { listed == area and not after.has(town) }
+}
+
+spec fn is_apart(area: Area, short: Map<Int, Area>, glossary: Glossary) -> Bool {
+  every town, _ in short {
+    not could_be_short_for(area.label, area.towns, town, glossary)
+  }
+}
+
+spec fn is_mistakable(
+  town: Int,
+  whole: [Area],
+  before: Map<Int, Area>,
+  after: Map<Int, Area>,
+  glossary: Glossary,
+) -> Bool {
+  any area: Area {
+    is_whole(area, whole, before, after)
+      and could_be_short_for(area.label, area.towns, town, glossary)
+  }
+}
+
+// Returns the other places that an area's label could mean, if it had lost an ending.
+fn short_meanings(area: Area, glossary: Glossary) -> List<Int> {
+  claim every code: Int {
+    result.has(code) == could_be_short_for(area.label, area.towns, code, glossary)
+  }
+
+  texts = with_each_ending(area.label)
+  var codes = List<Int>()
+  for at, text in texts {
+    invariant every code: Int {
+      codes.has(code) == any done in texts[..at] { glossary.is_rival(code, done, area.towns) }
+    }
+
+    codes.append(glossary.rivals(text, area.towns))
+  }
+
+  codes
+}
+
+fn take_out(edit short: Map<Int, Area>, towns: [Int]) -> List<Area> {
+  claim short.size + result.size == (old short).size
+  claim every town: Int {
+    short.get(town) == if towns.has(town) { none } else { (old short).get(town) }
+  }
+
+  claim every area in result {
+    any town in towns { (old short).get(town) == area }
+  }
+
+  claim every town in towns {
+    if (old short).get(town) is some(area) { result.has(area) }
+  }
+
+  var taken = List<Area>()
+  for at, town in towns {
+    invariant short.size + taken.size == (old short).size
+    invariant every code: Int {
+      short.get(code) == if towns[..at].has(code) { none } else { (old short).get(code) }
+    }
+
+    invariant every area in taken {
+      any done in towns[..at] { (old short).get(done) == area }
+    }
+
+    invariant every done in towns[..at] {
+      if (old short).get(done) is some(area) { taken.has(area) }
+    }
+
+    if short.swap_remove(town) is some(area) { taken.push(area) }
+  }
+
+  taken
+}
+
 fn has_spare_ending(node: Node) -> Bool {
+  claim result == (node.towns == [node.code] and is_long(node.name))
+
   node.towns == [node.code] and stem_of(node.name) is some(stem) and cells(stem) >= least_cells
 }
 
 // Returns a text without its ending, if it has one.
 fn stem_of(text: Str) -> Text? {
+  claim every stem: Text { is_stem_of(stem, text) == (result == stem) }
+
   for ending in endings {
     if text.strip_suffix(ending) is some(stem) { return stem }
   }
@@ -55,10 +251,25 @@ fn stem_of(text: Str) -> Text? {
   none
 }
 
+fn with_each_ending(stem: Str) -> List<Text> {
+  claim every text in result { is_stem_of(stem, text) }
+  claim every text: Text {
+    if is_stem_of(stem, text) {
+      any each in result { each == text }
+    }
+  }
+
+  endings.map(ending => stem + ending)
+}
+
 // Whether a label without its ending couldn't mean any other place. A viewer can't tell which
 // ending was left off, or that any was.
 fn has_clear_stem(area: Area, glossary: Glossary) -> Bool {
-  stem_of(area.label) is some(stem)
-    and not glossary.could_mislead(stem, area.towns)
-    and not endings.any(ending => glossary.could_mislead(stem + ending, area.towns))
+  claim result == any stem: Text {
+    is_stem_of(stem, area.label) and is_clear(stem, area.towns, glossary)
+  }
+
+  stem = stem_of(area.label) else return false
+  not glossary.could_mislead(stem, area.towns)
+    and not with_each_ending(stem).any(text => glossary.could_mislead(text, area.towns))
 }

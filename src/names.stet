@@ -221,13 +221,41 @@ fn Glossary.has_rival(self, index: Index, key: [u8], text: Str, towns: [Int]) ->
   listed.any(at => @nodes[at].towns != towns and could_mean(text, @nodes[at]))
 }
 
+// Whether a text could mean the place with this code, which has other towns than these.
+pub spec fn Glossary.is_rival(self, code: Int, text: Str, towns: [Int]) -> Bool {
+  any node in @nodes {
+    node.code == code and node.towns != towns and reads_as(text, node.name, node.outer_names)
+  }
+}
+
 // Returns the codes of the places that make a text misleading, some perhaps more than once. There
 // may be very many, so `could_mislead` doesn't use this.
 pub fn Glossary.rivals(self, text: Str, towns: [Int]) -> List<Int> {
+  claim every code in result { @is_rival(code, text, towns) }
+  claim every node in @nodes {
+    node.towns == towns or not reads_as(text, node.name, node.outer_names) or result.has(node.code)
+  }
+
   key = reading_key(text)
   var codes = @rivals_in(@by_name, key, text, towns)
   for start in 0..key.size {
+    invariant every code in codes { @is_rival(code, text, towns) }
+    invariant every at, node in @nodes {
+      is_listed = lists(@by_name, key, at)
+        or any done in 0..start { lists(@by_region_and_name, key.bytes[done..], at) }
+      if is_listed and node.towns != towns and reads_as(text, node.name, node.outer_names) {
+        codes.has(node.code)
+      }
+    }
+
     codes.append(@rivals_in(@by_region_and_name, key.bytes[start..], text, towns))
+  }
+
+  // The lookups above tried every place that the text could mean.
+  prove every at, node in @nodes {
+    node.towns == towns or not reads_as(text, node.name, node.outer_names) or codes.has(node.code)
+  } by {
+    is_found(text, at, node, @by_name, @by_region_and_name)
   }
 
   codes
@@ -235,6 +263,14 @@ pub fn Glossary.rivals(self, text: Str, towns: [Int]) -> List<Int> {
 
 fn Glossary.rivals_in(self, index: Index, key: [u8], text: Str, towns: [Int]) -> List<Int> {
   proved require is_within(index, @nodes)
+  claim every code in result { @is_rival(code, text, towns) }
+  claim every at, node in @nodes {
+    if lists(index, key, at)
+        and node.towns != towns
+        and reads_as(text, node.name, node.outer_names) {
+      result.has(node.code)
+    }
+  }
 
   listed = index.get(key) else return []
   listed
