@@ -26,7 +26,7 @@ pub spec fn is_long_town(code: Int, glossary: Glossary) -> Bool {
   }
 }
 
-// Whether a label, with some ending after it, could mean this place and other towns than these.
+// Whether a label, with some ending after it, could mean this place, which has other towns.
 pub spec fn could_be_short_for(label: Str, towns: [Int], code: Int, glossary: Glossary) -> Bool {
   opaque
 
@@ -96,6 +96,8 @@ pub fn leave_off(areas: [Area], glossary: Glossary) -> List<Area> {
   spec allowed = short
   spec first_whole = whole
   keep_apart(edit short, whole, glossary)
+
+  // Every area that isn't short was checked, and only such an area took a town out.
   prove every area: Area {
     is_whole(area, first_whole, allowed, short) == (areas.has(area) and not short.has(area.code))
   }
@@ -199,6 +201,7 @@ fn short_meanings(area: Area, glossary: Glossary) -> List<Int> {
   codes
 }
 
+// Removes these towns, and returns the areas of those that were there.
 fn take_out(edit short: Map<Int, Area>, towns: [Int]) -> List<Area> {
   claim short.size + result.size == (old short).size
   claim every town: Int {
@@ -214,20 +217,7 @@ fn take_out(edit short: Map<Int, Area>, towns: [Int]) -> List<Area> {
   }
 
   var taken = List<Area>()
-  for at, town in towns {
-    invariant short.size + taken.size == (old short).size
-    invariant every code: Int {
-      short.get(code) == if towns[..at].has(code) { none } else { (old short).get(code) }
-    }
-
-    invariant every area in taken {
-      any done in towns[..at] { (old short).get(done) == area }
-    }
-
-    invariant every done in towns[..at] {
-      if (old short).get(done) is some(area) { taken.has(area) }
-    }
-
+  for town in towns {
     if short.swap_remove(town) is some(area) { taken.push(area) }
   }
 

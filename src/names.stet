@@ -239,7 +239,6 @@ pub fn Glossary.rivals(self, text: Str, towns: [Int]) -> List<Int> {
   key = reading_key(text)
   var codes = @rivals_in(@by_name, key, text, towns)
   for start in 0..key.size {
-    invariant every code in codes { @is_rival(code, text, towns) }
     invariant every at, node in @nodes {
       is_listed = lists(@by_name, key, at)
         or any done in 0..start { lists(@by_region_and_name, key.bytes[done..], at) }

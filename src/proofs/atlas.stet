@@ -1,0 +1,79 @@
+// Why the glossary's judgement of a short name holds for the caller's list of places.
+
+part of atlas
+
+// Whether a glossary has a true node for each place, and no others.
+spec fn is_glossary_of(glossary: Glossary, places: [Place]) -> Bool {
+  hierarchy.has_distinct_codes(places)
+    and (every place in places {
+      any node in glossary.nodes { node.code == place.code }
+    })
+    and every node in glossary.nodes {
+      hierarchy.has_listed_names(node, places)
+        and hierarchy.are_towns_of(node.towns, node.code, places)
+        and if hierarchy.is_town(node.code, places) { node.towns == [node.code] }
+    }
+}
+
+proof fn long_towns_agree(code: Int, glossary: Glossary, places: [Place]) {
+  require is_glossary_of(glossary, places)
+  claim endings.is_long_town(code, glossary) == is_long_town(code, places)
+}
+
+proof fn meanings_agree(glossary: Glossary, places: [Place]) {
+  require is_glossary_of(glossary, places)
+  claim every node in glossary.nodes {
+    every place in places {
+      every text: Text {
+        if place.code == node.code {
+          could_mean(text, place, places) == names.reads_as(text, node.name, node.outer_names)
+        }
+      }
+    }
+  }
+
+  prove every node in glossary.nodes {
+    every outer_names: List<Text> {
+      if hierarchy.are_outer_names(outer_names, node.code, places) {
+        outer_names == node.outer_names
+      }
+    }
+  }
+}
+
+proof fn misleading_agrees(text: Str, town: Int, glossary: Glossary, places: [Place]) {
+  require is_glossary_of(glossary, places)
+  claim glossary.is_misleading(text, [town]) == not is_unambiguous(text, [town], places)
+
+  meanings_agree(glossary, places)
+  prove every node in glossary.nodes {
+    hierarchy.are_towns_of([town], node.code, places) == (node.towns == [town])
+  } by {
+    if hierarchy.are_towns_of([town], node.code, places) { only_town(node.towns, town) }
+  }
+}
+
+proof fn only_town(towns: [Int], town: Int) {
+  require every code: Int { towns.count_of(code) == [town].count_of(code) }
+  claim towns == [town]
+}
+
+proof fn clear_stems_agree(stem: Str, town: Int, glossary: Glossary, places: [Place]) {
+  require is_glossary_of(glossary, places)
+  claim endings.is_clear(stem, [town], glossary) == is_clear_stem(stem, [town], places)
+
+  misleading_agrees(stem, town, glossary, places)
+  prove every text: Text {
+    glossary.is_misleading(text, [town]) == not is_unambiguous(text, [town], places)
+  } by {
+    misleading_agrees(text, town, glossary, places)
+  }
+}
+
+proof fn mistakes_agree(area: Area, town: Int, glossary: Glossary, places: [Place]) {
+  require is_glossary_of(glossary, places), hierarchy.is_town(town, places)
+  claim endings.could_be_short_for(area.label, area.towns, town, glossary)
+    == could_be_taken_for(area, town, places)
+
+  meanings_agree(glossary, places)
+}
