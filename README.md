@@ -2,7 +2,8 @@
 
 A library for C that condenses local shaking reports into television caption pages. It puts the
 strongest first, names a region where all its towns agree, tells apart towns that share a name, and
-marks what has changed since viewers were last told. It can keep a bulletin to a few pages.
+marks what has changed since viewers were last told. It can keep a bulletin to a few pages, and
+show towns by short names.
 
     震度７　　↑輪島市　志賀町
     震度６強　七尾市　珠洲市　穴水町
@@ -83,7 +84,7 @@ int main(void) {
   unless the call is inside `captions_TRY`.
 
 Loading 1,880 towns and making two bulletins from 4,700 reports takes the small caller about 15 ms,
-with or without a page limit.
+with or without a page limit. Short names add about 5 ms.
 
 ## Keep it short
 
@@ -120,6 +121,32 @@ Whatever the reports, a page limit is refused if it allows fewer than two lines 
 screen is narrower than 26 cells plus the digits in the atlas's count of towns. That's 30 for a whole
 country, and `captions_safe_width` doesn't include it.
 
+## Short names
+
+To show towns without a last 市, 町 or 村, make the atlas with `captions_Atlas_with_short_names` in
+place of `captions_Atlas_new`. It takes the same places, and accepts the same lists. The small caller
+takes `short` after the height.
+
+    (echo 'pages 2'; sed '/^air/q' demo/feed.txt) | out/caption demo/places.txt 32 2 short
+
+    [bulletin 1, page 1 of 2]
+    震度７　　志賀
+    震度６強　七尾　輪島　珠洲　穴水
+    [bulletin 1, page 2 of 2]
+    震度６弱　中能登
+    ほか20市区町村　震度５強以下
+
+A town is written the same way in every bulletin, and keeps any region in front, as in 富山県朝日.
+Lines, the page limit and `captions_safe_width` go by the names as they're shown. A name still means
+one place only, so some stay as they are without the setting:
+
+| These stay whole | As in |
+|-|-|
+| Regions | 相模原市, if it's a region of wards |
+| Towns with less than four cells before the ending | 津市 |
+| Towns whose short name could mean another place | 釧路市 and 釧路町, or 川崎町 if there's a 川崎市 |
+| Towns that another name would then read as | the demo's 能登町, for its region 石川県能登 |
+
 ## What's proved, and what's only tested
 
 Proved, for every bulletin that's returned:
@@ -136,13 +163,20 @@ Proved, for every bulletin that's returned:
 - A name is marked as the table above says, judged town by town against what the previous bulletin
   passed on. What hasn't changed has no mark, and nor has anything in a first bulletin.
 - After its mark, a name is the whole name that you gave the place, with the names of none, one or
-  all of its regions in front.
+  all of its regions in front. With short names, a town's may lack its last 市, 町 or 村.
 - A name is unambiguous. No place with other towns reads the same, whichever of its regions you put
   in front of it.
 - Each line but the closing one is a margin and whole names, so no name is cut, and each name is
   under its own intensity's heading on the same page.
 - Every line fits the width, the closing one too, and every page the height. NOTES.md says how cells
   are counted.
+
+Proved, about short names:
+- The same lists are accepted, and refused for the same reasons. Only towns' names differ, and only
+  by the ending, which needs four cells of the town's own name before it.
+- A short name can't be read as a place with other towns, whichever of the three endings you put
+  after it. No name for other towns can be read as a short town without its ending.
+- A town with such an ending and four cells keeps it only if one of those would happen.
 
 Proved, about what's refused:
 - On a screen at least `captions_safe_width` wide and one line high, you get a bulletin unless two
@@ -164,12 +198,13 @@ Only tested, by examples and against a plain model on random earthquakes, screen
 - The largest region that fits is used, even for towns that wouldn't fit by themselves, unless it
   has just one child or no unambiguous name.
 - Lines and pages are filled.
+- With no page limit, short names give the same places in the same order as whole ones.
 - Which names get room under a page limit, and how many, and that all are shown if they fit.
 - The wording of the headings and of a closing line's intensities, and the characters of the marks.
   It's proved that no two of a kind are the same.
 
 Which names are bad is only tested, and a character that's blank in your font may get through.
 
-test/hosts.sh runs the C caller on the demo and a whole country, with and without limits, and on bad
-or damaged input. It runs the C example above too. It needs cc and python3, and checks memory if
-there's valgrind.
+test/hosts.sh runs the C caller on the demo and a whole country, with and without limits and short
+names, and on bad or damaged input. It runs the C example above too. It needs cc and python3, and
+checks memory if there's valgrind.
