@@ -150,39 +150,47 @@ one place only, so some stay as they are without the setting:
 ## What's proved, and what's only tested
 
 Proved, for every bulletin that's returned:
-- Stronger shaking comes first.
+- Of the names that are shown, those with stronger shaking come first. Which names a page limit
+  keeps is only tested, and it can leave out a stronger town to show an overstated one.
 - A name stands for exactly the towns that your list of places puts inside it, at any depth. Each
   of them reported the intensity that's shown, as its strongest report after corrections.
-- Only due towns are shown, and none twice. One with no report left is listed as withdrawn, by its
-  own name. Every due town is shown unless there's a closing line, which takes a page limit.
+- Only due towns are shown, and none twice. One with no report left can only be shown as withdrawn,
+  by its own name. Every due town is shown unless there's a closing line.
 - There are never more pages than the limit.
-- A closing line comes last. Some due town was left out, and its count and intensity are right, in
-  both its text and its fields.
+- A closing line comes last, and only if a page limit left out a due town. Its count and intensity
+  are right, in both its text and its fields. It counts withdrawn towns only if no others were left
+  out.
 - A bulletin passes on what viewers were last told of each town: what it shows, or else what the
   previous one passed on. So an overstated town that's left out stays due.
 - A name is marked as the table above says, judged town by town against what the previous bulletin
   passed on. What hasn't changed has no mark, and nor has anything in a first bulletin.
 - After its mark, a name is the whole name that you gave the place, with the names of none, one or
   all of its regions in front. With short names, a town's may lack its last 市, 町 or 村.
-- A name is unambiguous. No place with other towns reads the same, whichever of its regions you put
-  in front of it.
+- A name means one place only. No other place in your list reads the same, whichever of its regions
+  you put in front of it. Places with just the same towns, such as a region and its only town, count
+  as one.
 - Each line but the closing one is a margin and whole names, so no name is cut, and each name is
   under its own intensity's heading on the same page.
 - Every line fits the width, the closing one too, and every page the height. NOTES.md says how cells
   are counted.
 
 Proved, about short names:
-- The same lists are accepted, and refused for the same reasons. Only towns' names differ, and only
-  by the ending, which needs four cells of the town's own name before it.
-- A short name can't be read as a place with other towns, whichever of the three endings you put
-  after it. No name for other towns can be read as a short town without its ending.
-- A town with such an ending and four cells keeps it only if one of those would happen.
+- The same lists are accepted as without them, and the others are refused for the same reasons.
+- Only a town's name is shortened, only by a last 市, 町 or 村, and only if at least four cells of its
+  own name remain.
+- A short name doesn't read as another place, even with 市, 町 or 村 after it. **No other ending is
+  considered,** so 石川町 can be 石川 though there's a 石川県, and 中野市 中野 though there's a 中野区.
+- No other place's name reads as a town that was shortened, as 石川県能登 would for a short 能登町.
+- A town that's long enough is always shortened, unless that would break one of those two rules.
 
 Proved, about what's refused:
-- On a screen at least `captions_safe_width` wide and one line high, you get a bulletin unless two
-  different reports share an id, a correction has no report, a standing report or the previous
-  bulletin gives an intensity to something that isn't a town in the atlas, or a page limit has too
-  few lines or cells. Those are always refused.
+- These are always refused. On a screen at least `captions_safe_width` wide and one line high,
+  anything else gets a bulletin.
+  - Two different reports with the same id.
+  - A correction that has no report.
+  - An intensity for something that isn't a town in the atlas, in the previous bulletin or in a
+    report that hasn't been withdrawn.
+  - A page limit with too few lines or cells, as "Keep it short" says.
 - The safe width is just what the atlas's longest town needs with a mark.
 - On any screen, a failure names a real fault. A screen is called too narrow only for a town that
   is due, and that doesn't fit with its mark.
