@@ -39,3 +39,64 @@ says otherwise, each uses the demo's places, and "the 26" are the demo's first 2
 6. **Names that only look alike get no region in front,** as 龍ケ崎市 and 竜ケ崎市 in two prefectures.
    And a shared ward may lose its city: 大阪府/大阪市/港区 airs as 大阪府港区. Is it enough to leave
    both to whoever writes the list?
+
+## 2027-01-08, at 7e1989e (a second look)
+
+**One bug found.** The review above checked the program against its own rules. This one read real
+place names as a viewer would, and tried the parts of the C interface that the small caller skips.
+
+### Bug: with short names, a small town airs as 横浜 beside 横浜市's own wards
+This list has the city in each ward's name, as README.md says to, and has no line for the city.
+Nothing asks for one: "List every town in the atlas".
+
+    2 - 青森県
+    2406 2 横浜町
+    2208 2 むつ市
+    14 - 神奈川県
+    14103 14 横浜市西区
+    14104 14 横浜市中区
+
+With `caption PLACES 40 4 short`, the feed `report 1 2406 6+`, `report 2 14104 1`, `air` gives this,
+with no warning:
+
+    震度６強　横浜
+    震度１　　横浜市中区
+
+**The first line should be `震度６強　横浜町`,** as it is without short names. Viewers who "know that
+輪島 is 輪島市" are told of a 6+ in Yokohama, which had a 1. SPEC.md has place names "kept
+unambiguous", NOTES.md's rule 4 has a name mean "one place only, with short names too", and README.md
+keeps "川崎町 if there's a 川崎市". Gifu's 神戸町 likewise airs as `震度７　　＋神戸`, above
+`震度３　　＋神戸市東灘区`. Both towns are real, so a whole country that's listed this way has both.
+
+No claim is broken, and NOTES.md's detailed rule is followed, since both count only the places that
+have a line in the list. If 横浜市 is listed as its wards' region, the town does stay 横浜町.
+
+### For the owner to decide
+These follow the ticket or README.md, but could hurt viewers. The six above still stand.
+
+7. **A short name can read as a whole part of the country, or of a prefecture.** 青森県/東北町 with 6+
+   airs as `震度６強　東北`, and 南九州市 as 南九州. 南部町 is a shared name, so Tottori's gets its
+   prefecture in front: `震度６強　鳥取県南部` then airs above `震度３　　鳥取県東部`. The second is a
+   region, and the first looks just like one, but is one town in 鳥取県西部. No list has these other
+   meanings, so the library can't know. Should the caller be able to keep a given town's ending?
+8. **A false 震度７ can be corrected without naming the town, or showing ↓.** With the demo's places
+   on 40 by 9, give the 26, `correct 15 7`, `report 28 17365 5-`, `air`, `correct 15 5-`, `air`.
+   金沢市 airs under 震度７, and then is only inside `震度５弱　＊石川県加賀`. That counts as telling
+   viewers, so it's never named. Should a lowered town be named, as a withdrawn one is?
+
+### Also tried, with nothing found
+All of it was on a release build.
+- 2,000 earthquakes of 15 bulletins each, changing the screen, the limits and short names from one
+  bulletin to the next. Every entry's fields, `left_out` and `remembered` matched a model of what
+  viewers had been told. Shuffling or repeating the input, junk in an absent value, and a page limit
+  that just fits changed nothing.
+- Every Unicode character inside a name. The only letters refused are four blank fillers, no wide
+  character but a combining mark counts as narrow, and none of 4,849 compatibility forms gets in
+  beside its usual form. Five kinds of bad UTF-8 stop the call, as README.md says.
+- Running out of memory at each of about 4,900 allocations inside `captions_TRY`, and with a heap.
+  After a stopped bulletin with no heap, the same atlas and previous bulletin gave the right pages.
+  Valgrind found no memory error, and no leak with a heap.
+- A C++ caller, a shared object called from Python, and a thread with just `captions_stet_stack`.
+- Awkward sizes. 50,000 towns whose codes differ only in their high bits take 0.4 s, and so do 20,000
+  towns of one name. A name of 50,000 characters takes 0.02 s, and regions 2,000 deep 4.5 s. With
+  1,900 towns, a bulletin after each of 4,400 reports takes about 2 ms each.
