@@ -230,6 +230,24 @@ test "a told town that the atlas lacks is refused, though the previous bulletin 
   expect compose(Atlas.new([]), [], [], screen, previous) fails :unknown_previous_town(suzu)
 }
 
+test "a false 7 is taken back, even if that leaves room for no other name" {
+  rest = at(:six_upper, [suzu]) + at(:four, [chofu])
+  previous = limited(at(:seven, [wajima]) + rest, Limits { pages: 1 })
+  expect drawn(limited(rest, Limits { pages: 1 }, previous))
+    == ["取り消し＿輪島市", "ほか2市区町村＿震度６強以下"]
+  expect drawn(limited(at(:one, [wajima]) + rest, Limits { pages: 1 }, previous))
+    == ["震度１＿＿↓輪島市", "ほか2市区町村＿震度６強以下"]
+}
+
+test "a withdrawn 3 waits for stronger shaking, and isn't lost" {
+  reports =
+    at(:seven, [wajima]) + at(:six_upper, [suzu]) + at(:six_lower, [noto]) + at(:four, [komatsu])
+  full = limited(reports, Limits { pages: 2 }, last_bulletin([at(:three, [chofu])]))
+  expect drawn(full)[2..] == ["震度６弱＿＋能登町", "ほか1市区町村＿震度４以下"]
+  expect drawn(limited(reports, Limits { lowest: :seven }, full))
+    == ["震度７＿＿輪島市", "取り消し＿調布市"]
+}
+
 test "choosing stops at the first name that doesn't fit, though a later one would" {
   previous = last_bulletin([at(:four, [noto, chofu, komatsu])])
   reports =

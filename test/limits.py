@@ -100,3 +100,47 @@ check(("pages 2", ["震度７　　志賀町", "ほか25市区町村　震度６
 
 # Lifting the lowest intensity brings everything back, with no marks.
 check(EVERYTHING, ("lowest 6+", TOP), ("lowest -", EVERYTHING[1]))
+
+# A false 震度７ is taken back at once, even on a single page.
+ONE_PAGE = ("pages 1", TWO_PAGES[1])
+NEXT = [TOP[1], "震度６弱　中能登町"]
+check(
+    ONE_PAGE,
+    ("withdraw 1", NEXT + ["取り消し　志賀町", "ほか20市区町村　震度５強以下"]),
+    ("", NEXT + ["震度５強　＋羽咋市　＋宝達志水町", "ほか18市区町村　震度５強以下"]),
+    height=4,
+)
+check(ONE_PAGE, ("correct 1 3", NEXT + ["震度３　　↓志賀町", "ほか20市区町村　震度５強以下"]), height=4)
+check(
+    ("pages 1", ["震度７　　志賀町", "ほか25市区町村　震度６強以下"]),
+    ("withdraw 1", ["取り消し　志賀町", "ほか25市区町村　震度６強以下"]),
+)
+
+# A withdrawn 3 waits for a new 震度６強, and isn't lost.
+NARROW_TOP = ["震度７　　志賀町", "震度６強　七尾市　輪島市　珠洲市"]
+check(
+    ("", NARROW_TOP + [
+        "震度６強　穴水町",
+        "震度６弱　中能登町",
+        "震度５強　羽咋市　宝達志水町",
+        "　　　　　富山県西部",
+        "震度５弱　金沢市　小松市　加賀市",
+        "　　　　　かほく市　白山市",
+        "震度５弱　能美市　野々市市",
+        "　　　　　川北町　津幡町",
+        "震度４　　富山市　富山県朝日町",
+        "震度３　　山形県朝日町",
+    ]),
+    ("pages 2, withdraw 26, report 40 17463 6+",
+     NARROW_TOP + ["震度６強　穴水町　＋能登町", "ほか20市区町村　震度６弱以下"]),
+    ("pages -, lowest 7", ["震度７　　志賀町", "取り消し　山形県朝日町"]),
+    width=32,
+)
+
+# A tie goes to the overstated town.
+check(
+    ("pages 1", TOP + ["ほか21市区町村　震度６弱以下"]),
+    ("withdraw 5", ["震度７　　志賀町", "取り消し　穴水町", "ほか24市区町村　震度６強以下"]),
+    ("", ["震度７　　志賀町", "震度６強　七尾市　輪島市　珠洲市", "ほか21市区町村　震度６弱以下"]),
+    height=3,
+)
