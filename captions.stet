@@ -40,6 +40,26 @@ spec fn is_due(
   }
 }
 
+// The stronger of what a town has now and what viewers were told. A name has its heaviest town's.
+spec fn weight(town: Int, intensity: Intensity?, previous: Bulletin?) -> Int {
+  max(strength(intensity), strength_told(town, previous))
+}
+
+spec fn is_overstated_at(town: Int, intensity: Intensity?, previous: Bulletin?) -> Bool {
+  strength(intensity) < strength_told(town, previous)
+}
+
+// Whether a name may have room while a town with this intensity waits. It mustn't be lighter, and
+// if it's just as heavy as an overstated town, it has to have one too.
+spec fn may_go_ahead(entry: Entry, town: Int, intensity: Intensity?, previous: Bulletin?) -> Bool {
+  any shown in entry.towns {
+    lead = weight(shown, entry.intensity, previous) - weight(town, intensity, previous)
+    may_win_tie = is_overstated_at(shown, entry.intensity, previous)
+      or not is_overstated_at(town, intensity, previous)
+    lead > 0 or (lead == 0 and may_win_tie)
+  }
+}
+
 // What has happened to a town that now has this intensity.
 spec fn change_since(previous: Bulletin?, town: Int, intensity: Intensity?) -> Change {
   aired = previous else return :unchanged
@@ -156,6 +176,19 @@ export fn compose(
     every town: Int {
       times_shown(result.entries(), town)
         == if is_due(town, reports, corrections, previous, limits) { 1 } else { 0 }
+    }
+  }
+
+  // No due town is left out while a lighter name is shown, and a tie goes to an overstated town.
+  claim if succeeds {
+    every town: Int {
+      every intensity: Intensity? {
+        if reporting.reported(town, intensity, reports, corrections)
+            and is_due_at(town, intensity, previous, limits)
+            and times_shown(result.entries(), town) == 0 {
+          every entry in result.entries() { may_go_ahead(entry, town, intensity, previous) }
+        }
+      }
     }
   }
 

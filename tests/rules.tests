@@ -491,13 +491,23 @@ fn count_lines(entries: [Entry], width: Int) -> Int {
   lines
 }
 
+fn Quake.weight_of(self, name: Entry, viewer: Viewer) -> Int {
+  levels = name.towns.map(town => @level_of(town)) + name.towns.map(town => viewer.level_of(town))
+  levels.max() else panic("{name.text} has no towns")
+}
+
 // Chooses among a whole bulletin's names one at a time, for so many lines and a closing line.
 fn Quake.choose(self, whole: Bulletin, viewer: Viewer, width: Int, lines: Int) -> List<Entry> {
   names = all_entries(whole)
-  first_page = whole.pages[0].lines.flat_map(line => line.entries)
-  overstated = names.filter(name => name.towns.any(town => @is_overstated(town, viewer)))
+  var queue = List<Entry>()
+  for weight in reverse 1..10 {
+    equals = names.filter(name => @weight_of(name, viewer) == weight)
+    queue.append(equals.filter(name => name.towns.any(town => @is_overstated(town, viewer))))
+    queue.append(equals.filter(name => not queue.has(name)))
+  }
+
   var chosen = List<Entry>()
-  for next in first_page + overstated + names {
+  for next in queue {
     with_next = names.filter(name => name == next or chosen.has(name))
     if count_lines(with_next, width) > lines { break }
     chosen = with_next
