@@ -13,7 +13,8 @@
 A town's *told* intensity is the one that it was last shown with, however many bulletins ago. It has
 none if it was never shown, or last shown as withdrawn. A town is *overstated* if it has a told
 intensity, and is now weaker or has no report. It's *due* if it's overstated, or has a report and
-isn't below the lowest intensity, if the caller gave one.
+isn't below the lowest intensity, if the caller gave one. A name's *weight* is the strongest
+intensity that any of its towns has now, or has as its told intensity.
 
 1. Stronger shaking always comes first.
 2. A due town is either on the pages once, under its corrected intensity, or left out under a
@@ -27,6 +28,7 @@ isn't below the lowest intensity, if the caller gave one.
    bulletin has no marks.
 8. Leaving a town out never causes a false mark or withdrawal, and never loses a true one: an
    overstated town stays due until viewers are told.
+9. No due name is left out while a lighter one is shown.
 
 ## Other rules that a user would notice
 **Reports**
@@ -76,9 +78,9 @@ isn't below the lowest intensity, if the caller gave one.
   whose name would fit, or would be left out by the page limit.
 
 **Page limit**
-- If the due names don't all fit, they're chosen in three turns, each in the usual order: those on
-  the first page as it would be with no page limit, those that stand for any overstated town, and
-  the rest. Choosing stops altogether at the first that wouldn't fit along with the closing line.
+- If the due names don't all fit, they're chosen heaviest first. At equal weight, those with an
+  overstated town come first, and otherwise the usual order holds. Choosing stops altogether at the
+  first that wouldn't fit along with the closing line.
 - The chosen names are laid out as usual. A region's name is kept or left out whole.
 - The closing line comes straight after them, with no margin. It counts the due towns that have a
   report and were left out, and gives their strongest intensity. If only withdrawn towns were left

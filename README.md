@@ -95,8 +95,10 @@ towns would air as withdrawn.
 - **`lowest`** keeps weaker towns off the screen, unless they're *overstated*: viewers were last
   told of stronger shaking there than it now has, or it has no report left. A town is *due* if it's
   overstated, or has a report and isn't below `lowest`. Only due towns are shown.
-- **`pages`** is the most pages. If the due names don't all fit, the first page's names get room
-  first, then those with an overstated town, and then the rest, until one doesn't fit. A closing
+- **`pages`** is the most pages. If the due names don't all fit, they get room heaviest first, until
+  one doesn't fit. A name's *weight* is the strongest intensity that any of its towns has now, or
+  was last shown with. At equal weight, those with an overstated town come first, so a withdrawal
+  may be the only name in a bulletin. The chosen names are shown in the usual order. A closing
   line counts the due towns that have a report and were left out, and gives their strongest
   intensity. If only withdrawn towns were left out, it counts those, as in ほか5市区町村　取り消し.
 
@@ -111,8 +113,8 @@ as the value lifts one.
     震度６弱　中能登町
     ほか17市区町村　震度５強以下
 
-**Overstated towns can wait indefinitely if the limit leaves no room beyond the first page and the
-closing line.** They stay due, so raise or lift the limit to air them.
+**An overstated town can wait for as long as heavier names fill the limit, and meanwhile a withdrawn
+one is counted only if nothing else is left out.** It stays due, so raise or lift the limit to air it.
 
 Only a closing line has `left_out.is_some`. Its count is `left_out.value`, and its `intensity` is the
 one that it gives, or none for 取り消し. It has no `entries`.
@@ -150,8 +152,9 @@ one place only, so some stay as they are without the setting:
 ## What's proved, and what's only tested
 
 Proved, for every bulletin that's returned:
-- Of the names that are shown, those with stronger shaking come first. Which names a page limit
-  keeps is only tested, and it can leave out a stronger town to show an overstated one.
+- Of the names that are shown, those with stronger shaking come first.
+- No due name is left out while a lighter one is shown. Nor is an overstated town left out for a
+  name of the same weight that has no overstated town.
 - A name stands for exactly the towns that your list of places puts inside it, at any depth. Each
   of them reported the intensity that's shown, as its strongest report after corrections.
 - Only due towns are shown, and none twice. One with no report left can only be shown as withdrawn,
@@ -207,7 +210,8 @@ Only tested, by examples and against a plain model on random earthquakes, screen
   has just one child or no unambiguous name.
 - Lines and pages are filled.
 - With no page limit, short names give the same places in the same order as whole ones.
-- Which names get room under a page limit, and how many, and that all are shown if they fit.
+- How many names get room under a page limit, that other ties go by the usual order, and that all
+  are shown if they fit.
 - The wording of the headings and of a closing line's intensities, and the characters of the marks.
   It's proved that no two of a kind are the same.
 

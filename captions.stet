@@ -21,9 +21,13 @@ spec fn strength_told(town: Int, previous: Bulletin?) -> Int {
 
 spec fn was_told(town: Int, previous: Bulletin?) -> Bool { strength_told(town, previous) > 0 }
 
+spec fn is_overstated_at(town: Int, intensity: Intensity?, previous: Bulletin?) -> Bool {
+  strength(intensity) < strength_told(town, previous)
+}
+
 // Whether a town that now has this intensity is overstated, or is strong enough to show.
 spec fn is_due_at(town: Int, intensity: Intensity?, previous: Bulletin?, limits: Limits) -> Bool {
-  strength(intensity) < strength_told(town, previous)
+  is_overstated_at(town, intensity, previous)
     or (intensity is not none and strength(intensity) >= strength(limits.lowest))
 }
 
@@ -45,13 +49,11 @@ spec fn weight(town: Int, intensity: Intensity?, previous: Bulletin?) -> Int {
   max(strength(intensity), strength_told(town, previous))
 }
 
-spec fn is_overstated_at(town: Int, intensity: Intensity?, previous: Bulletin?) -> Bool {
-  strength(intensity) < strength_told(town, previous)
-}
-
 // Whether a name may have room while a town with this intensity waits. It mustn't be lighter, and
 // if it's just as heavy as an overstated town, it has to have one too.
 spec fn may_go_ahead(entry: Entry, town: Int, intensity: Intensity?, previous: Bulletin?) -> Bool {
+  opaque
+
   any shown in entry.towns {
     lead = weight(shown, entry.intensity, previous) - weight(town, intensity, previous)
     may_win_tie = is_overstated_at(shown, entry.intensity, previous)
@@ -280,6 +282,25 @@ export fn compose(
 
   var made = shorten.lay_out(entries, atlas.towns, history, screen, limits.pages)
 
+  // The history ranks the towns just as the reports and the previous bulletin do.
+  prove every entry in made.entries() {
+    every town: Int {
+      if shorten.ranks_with(entry, town, history) {
+        may_go_ahead(entry, town, history.now.get(town), previous)
+      }
+    }
+  } by {
+    priority_is_by_weight(entry, town, history, previous)
+  }
+
+  prove every town: Int {
+    every intensity: Intensity? {
+      if reporting.reported(town, intensity, reports, corrections) {
+        history.now.get(town) == intensity
+      }
+    }
+  }
+
   // The closing line was counted from the history, and the reports give the same towns.
   spec left_out = shorten.towns_left_out(made.entries(), atlas.towns, history)
   proof filter_same(
@@ -297,6 +318,21 @@ export fn compose(
   // A first bulletin is compared with itself, but viewers have been told nothing yet.
   if previous is not none { made.remembered = history.to_remember(made.towns_shown()) }
   made
+}
+
+proof fn priority_is_by_weight(entry: Entry, town: Int, history: History, previous: Bulletin?) {
+  require shorten.ranks_with(entry, town, history)
+  require every shown in entry.towns { history.now.get(shown) == entry.intensity }
+  require every code: Int {
+    strength(history.before.get(code))
+      == if previous is none {
+        strength(history.now.get(code))
+      } else {
+        strength_told(code, previous)
+      }
+  }
+
+  claim may_go_ahead(entry, town, history.now.get(town), previous)
 }
 
 // Returns the width that the atlas's longest town needs when it's marked. Check the screen against

@@ -249,7 +249,7 @@ test "a withdrawn 3 waits for stronger shaking, and isn't lost" {
 }
 
 test "choosing stops at the first name that doesn't fit, though a later one would" {
-  previous = last_bulletin([at(:four, [noto, chofu, komatsu])])
+  previous = last_bulletin([at(:four, [noto]) + at(:three, [chofu, komatsu])])
   reports =
     at(:seven, [wajima]) + at(:four, [suzu]) + at(:two, [noto, kanazawa]) + at(:one, [chofu])
   expect drawn(limited(reports, Limits { pages: 2 }, previous)) == [
@@ -272,8 +272,8 @@ test "a closing line has its count and intensity as data, and no other line has 
 }
 
 test "a closing line counts withdrawn towns only if no others were left out" {
-  previous = last_bulletin([at(:four, [wajima, suzu, noto, kanazawa, komatsu, chofu])])
   reports = at(:four, [wajima])
+  previous = last_bulletin([reports + at(:three, [suzu, noto, kanazawa, komatsu, chofu])])
   expect drawn(limited(reports, Limits { pages: 1 }, previous))[1] == "ほか5市区町村＿取り消し"
   expect drawn(limited(reports + at(:one, [suzu]), Limits { pages: 1 }, previous))[1]
     == "ほか1市区町村＿震度１以下"

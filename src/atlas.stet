@@ -28,6 +28,8 @@ pub type Atlas {
     any area in @areas { area.code == town and area.towns == [town] }
   }
   claim every area in @areas { are_some_of(area.towns, @towns) }
+  // No place has two areas.
+  claim @areas.all_distinct(area => area.code)
 
 // Whether a list has one or more of the towns, and none twice.
 pub spec fn are_some_of(codes: [Int], towns: Set<Int>) -> Bool {
@@ -95,14 +97,12 @@ export fn Atlas.new(places: [Place]) -> Atlas fails PlaceProblem {
     every area in result.areas { is_unambiguous(area.label, area.towns, places) }
   }
 
-  // A town's area has just that town, and no place has two areas.
+  // A town's area has just that town.
   claim if succeeds {
     every area in result.areas {
       if hierarchy.is_town(area.code, places) { area.towns == [area.code] }
     }
   }
-
-  claim if succeeds { result.areas.all_distinct(area => area.code) }
 
   // A list that isn't a tree or has a bad name is refused, and a refusal names a real fault.
   claim if succeeds {

@@ -1,6 +1,6 @@
 // Cuts a bulletin down to its page limit.
 
-import ./bulletin { Bulletin, Entry, Page, is_strongest_first, strength, times_shown }
+import ./bulletin { Bulletin, Entry, is_strongest_first, strength, times_shown }
 import ./changes { History }
 import ./layout { Screen }
 import ./problem { Problem }
@@ -11,6 +11,31 @@ pub spec fn is_choice_of(chosen: [Entry], entries: [Entry]) -> Bool {
   is_strongest_first(chosen)
     and (every entry in chosen { entries.has(entry) })
     and every town: Int { times_shown(chosen, town) <= times_shown(entries, town) }
+}
+
+// Whether a name's priority is at least a town's.
+pub spec fn ranks_with(entry: Entry, town: Int, history: History) -> Bool {
+  opaque
+
+  any shown in entry.towns { history.priority(shown) >= history.priority(town) }
+}
+
+// Whether no town was left out for a name with a lower priority.
+pub spec fn are_heaviest(chosen: [Entry], entries: [Entry], history: History) -> Bool {
+  opaque
+
+  every town: Int {
+    if times_shown(chosen, town) == 0 and times_shown(entries, town) > 0 {
+      every entry in chosen { ranks_with(entry, town, history) }
+    }
+  }
+}
+
+// Whether names for the same place have the same towns.
+pub spec fn are_known_by_place(entries: [Entry]) -> Bool {
+  every one in entries {
+    every other in entries { one.place != other.place or one.towns == other.towns }
+  }
 }
 
 pub spec fn towns_left_out(chosen: [Entry], towns: Set<Int>, history: History) -> [Int] {
@@ -39,6 +64,7 @@ pub fn lay_out(
   }
 
   proved require every entry in entries { entry.towns.size >= 1 }
+  proved require are_known_by_place(entries)
   proved require if page_limit is some(limit) {
     limit >= 1 and screen.width >= layout.closing_width(towns.size)
   }
@@ -51,6 +77,7 @@ pub fn lay_out(
     every page in result.pages { layout.fits(page, screen) and layout.reads_correctly(page) }
   }
 
+  claim if succeeds { are_heaviest(result.entries(), entries, history) }
   claim if succeeds { result.closes_only_at_end() }
   claim if succeeds {
     if page_limit is some(limit) {
@@ -75,7 +102,7 @@ pub fn lay_out(
   limit = page_limit else return whole
   if whole.pages.size <= limit { return whole }
 
-  var short = fill(entries, queue_of(entries, whole.pages[0], history), screen, limit)
+  var short = fill(entries, history, screen, limit)
   shown = short.towns_shown()
   left_out = towns.keys().filter(town => history.is_due(town) and not shown.has(town))
   prove left_out == towns_left_out(short.entries(), towns, history) by {
@@ -104,24 +131,13 @@ proof fn more_has_no_fewer_digits(less: Int, more: Int) {
   if less >= 10 { more_has_no_fewer_digits(less / 10, more / 10) }
 }
 
-// Returns the places in the order that they're given room: those on the first page as it would be
-// with no limit, then those with a town that's overstated, and then the rest.
-fn queue_of(entries: [Entry], first_page: Page, history: History) -> List<Int> {
-  claim result.size == entries.size and every place in result { is_named(place, entries) }
+// A name has the highest priority of any of its towns.
+fn priority_of(towns: [Int], history: History) -> Int {
+  proved require towns.size >= 1
+  claim any town in towns { history.priority(town) == result }
+  claim every town in towns { history.priority(town) <= result }
 
-  on_first_page = Set.of(first_page.lines.flat_map(line => line.entries.map(entry => entry.place)))
-  var first = List<Int>(), overstated = List<Int>(), rest = List<Int>()
-  for entry in entries {
-    if on_first_page.has(entry.place) {
-      first.push(entry.place)
-    } else if entry.towns.any(town => history.is_overstated(town)) {
-      overstated.push(entry.place)
-    } else {
-      rest.push(entry.place)
-    }
-  }
-
-  first + overstated + rest
+  towns.map(town => history.priority(town)).max() else panic("every place has a town")
 }
 
 spec fn is_named(place: Int, entries: [Entry]) -> Bool {
@@ -132,15 +148,16 @@ spec fn lacks_a_town(chosen: [Entry], entries: [Entry]) -> Bool {
   any town: Int { times_shown(chosen, town) < times_shown(entries, town) }
 }
 
-// Lays out as many places from the front of the queue as leave room for a closing line. They don't
-// all fit, or there would be no need for one.
-fn fill(entries: [Entry], queue: [Int], screen: Screen, page_limit: Int) -> Bulletin {
+// Lays out as many of the heaviest names as leave room for a closing line. They don't all fit, or
+// there would be no need for one.
+fn fill(entries: [Entry], history: History, screen: Screen, page_limit: Int) -> Bulletin {
   proved require screen.height >= 1 and page_limit >= 1 and is_strongest_first(entries)
   proved require every entry in entries {
     entry.towns.size >= 1 and layout.width_needed(entry.text) <= screen.width
   }
 
-  proved require queue.last() is some(last) and is_named(last, entries)
+  proved require entries.size >= 1 and are_known_by_place(entries)
+  claim are_heaviest(result.entries(), entries, history)
   claim is_choice_of(result.entries(), entries) and lacks_a_town(result.entries(), entries)
   claim layout.pages_when_closed(result, screen) <= page_limit and result.remembered.is_empty()
   claim every page in result.pages {
@@ -149,13 +166,19 @@ fn fill(entries: [Entry], queue: [Int], screen: Screen, page_limit: Int) -> Bull
 
   prove times_shown(entries, entries[0].towns[0]) >= 1
 
+  // The sort is stable, so equals get room in their usual order.
+  queue = entries.sorted_by(entry => -priority_of(entry.towns, history))
+
   // One more name never takes fewer lines, so halving finds the first that doesn't fit.
   var best = Bulletin { pages: [] }, fitting = 0, too_many = queue.size
   while too_many - fitting > 1 {
     invariant is_choice_of(best.entries(), entries) and lacks_a_town(best.entries(), entries)
+    invariant are_heaviest(best.entries(), entries, history)
 
     count = fitting + (too_many - fitting) / 2
-    tried = layout.fill_pages(without(entries, queue[count..]), screen)
+    chosen = without(entries, queue[count..])
+    proof front_is_heaviest(chosen, entries, queue, count, history)
+    tried = layout.fill_pages(chosen, screen)
     if layout.pages_when_closed(tried, screen) <= page_limit {
       best = tried
       fitting = count
@@ -167,13 +190,54 @@ fn fill(entries: [Entry], queue: [Int], screen: Screen, page_limit: Int) -> Bull
   best
 }
 
-// Returns the entries for all but these places, in their usual order.
-fn without(entries: [Entry], places: [Int]) -> List<Entry> {
-  proved require is_strongest_first(entries) and every entry in entries { entry.towns.size >= 1 }
-  proved require places.last() is some(last) and is_named(last, entries)
-  claim is_choice_of(result, entries) and lacks_a_town(result, entries)
+proof fn front_is_heaviest(
+  chosen: [Entry],
+  entries: [Entry],
+  queue: [Entry],
+  count: Int,
+  history: History,
+) {
+  require are_known_by_place(entries),
+    every entry in entries { entry.towns.size >= 1 and queue.has(entry) }
+  require 0 <= count <= queue.size, every entry in queue { entries.has(entry) }
+  require every later in count..queue.size {
+    every earlier in 0..count {
+      priority_of(queue[earlier].towns, history) >= priority_of(queue[later].towns, history)
+    }
+  }
 
-  dropped = Set.of(places)
+  require every entry in chosen { entries.has(entry) }
+  require every entry in entries {
+    chosen.has(entry) == not is_named(entry.place, queue[count..])
+  }
+
+  claim are_heaviest(chosen, entries, history)
+
+  prove every entry in chosen { queue[..count].has(entry) }
+  prove every town: Int {
+    if times_shown(chosen, town) == 0 and times_shown(entries, town) > 0 {
+      any other in queue[count..] { other.towns.has(town) }
+    }
+  } by {
+    prove any other in entries { other.towns.has(town) }
+    prove every other in chosen { not other.towns.has(town) }
+  }
+
+  prove every entry in chosen {
+    every other in queue[count..] {
+      every town in other.towns { ranks_with(entry, town, history) }
+    }
+  }
+}
+
+// Returns all the entries but those that have to wait, in their usual order.
+fn without(entries: [Entry], waiting: [Entry]) -> List<Entry> {
+  proved require is_strongest_first(entries) and every entry in entries { entry.towns.size >= 1 }
+  proved require waiting.last() is some(last) and entries.has(last)
+  claim is_choice_of(result, entries) and lacks_a_town(result, entries)
+  claim every entry in entries { result.has(entry) == not is_named(entry.place, waiting) }
+
+  dropped = Set.of(waiting.map(entry => entry.place))
   chosen = entries.filter(entry => not dropped.has(entry.place))
 
   // A town of the first name that's dropped is shown fewer times.

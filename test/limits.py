@@ -71,13 +71,9 @@ check(
     ]),
 )
 
-# Overstated towns get room, in turn.
-check(
-    EVERYTHING,
-    ("pages 2, correct 25 2, withdraw 26", TOP + ["震度２　　↓富山市", "ほか19市区町村　震度６弱以下"]),
-    ("", TOP + ["取り消し　山形県朝日町", "ほか20市区町村　震度６弱以下"]),
-    ("", TOP + ["震度６弱　中能登町", "ほか19市区町村　震度５強以下"]),
-)
+# Overstated towns wait for as long as heavier names fill the limit.
+HEAVIEST = TOP + ["震度６弱　中能登町", "ほか19市区町村　震度５強以下"]
+check(EVERYTHING, ("pages 2, correct 25 2, withdraw 26", HEAVIEST), ("", HEAVIEST), ("", HEAVIEST))
 
 # Withdrawals wait for room.
 check(
