@@ -560,8 +560,9 @@ fn checked_bulletin(
   if limits.pages is some(limit) and whole.pages.size > limit {
     chosen = quake.choose(whole, viewer, screen.width, limit * screen.height - 1)
     left_out = due.filter(town => not chosen.any(entry => entry.towns.has(town)))
-    expect all_entries(bulletin) == chosen and bulletin.pages.size == limit
-    expect bulletin.pages[limit - 1].lines.last() == quake.closing_line(left_out)
+    pages = (count_lines(chosen, screen.width) + 1).ceil_div(screen.height)
+    expect all_entries(bulletin) == chosen and bulletin.pages.size == pages and pages <= limit
+    expect bulletin.pages[pages - 1].lines.last() == quake.closing_line(left_out)
     expect_good_layout(bulletin, screen, is_closed: true)
   } else {
     expect bulletin == whole
@@ -685,6 +686,24 @@ test "a long bulletin is cut to its page limit as the model cuts it" (seed: u32)
       viewer.seen.push(bulletin)
     }
   }
+}
+
+test "a bulletin can stop short of its limit, if the next name would split a line in two" {
+  var quake = Quake { places: [] }
+  for code, name in ["津市", "かすみがうら市", "関市", "つくばみらい市"] {
+    quake.places.push(Place { code, parent: none, name })
+    quake.reports.push(Report {
+      id: code,
+      town: code,
+      intensity: if code % 2 == 0 { :seven } else { :four },
+    })
+  }
+
+  (atlas, screen) = (Atlas.new(quake.places), Screen { width: 28, height: 1 })
+  first = captions.compose(atlas, quake.reports, [], screen, none)
+  quake.corrections = [0, 2].map(report => Correction { report, intensity: :four })
+  next = checked_bulletin(atlas, quake, screen, Viewer { seen: [first] }, Limits { pages: 3 })
+  expect next.map(bulletin => bulletin.pages.size) == 2
 }
 
 fn check_changing_atlas(
