@@ -166,6 +166,18 @@ test "a town isn't shortened to what viewers would take for a city of wards" {
     == ["川崎市", "幸区", "中原区", "川崎町"]
 }
 
+test "a town isn't shortened to a city that's only in its wards' names" {
+  expect short_labels([
+    "青森県/横浜町", "青森県/むつ市", "神奈川県/横浜市西区", "神奈川県/横浜市中区",
+  ]) == ["青森県", "横浜町", "むつ", "神奈川県", "横浜市西区", "横浜市中区"]
+}
+
+test "a town isn't shortened to a prefecture, even its own, or to a ward" {
+  expect short_labels(["福島県/石川町", "石川県/金沢市"]) == ["石川町", "金沢"]
+  expect short_labels(["富山県/富山市", "富山県/高岡市"]) == ["富山県", "富山市", "高岡"]
+  expect short_labels(["長野県/中野市", "東京都/中野区"]) == ["中野市", "中野区"]
+}
+
 test "a town keeps its ending if another place's name would read as its short one" {
   expect short_labels(["石川県/石川県能登/能登町", "石川県/石川県能登/輪島市"])
     == ["石川県能登", "能登町", "輪島"]

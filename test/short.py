@@ -90,3 +90,25 @@ check(
 
 # The regions 石川県能登 and 石川県加賀 mustn't read as towns.
 check((reports([17204, 17463, 17206], 4), ["震度４　　輪島　能登町　加賀市"]))
+
+# 横浜 would read as the city of these wards, though it has no line of its own.
+check(
+    ("report 1 11 6+, report 2 12 4, report 3 22 1", ["震度６強　横浜町", "震度４　　むつ", "震度１　　横浜市中区"]),
+    width=40, height=4,
+    places=saved("1 - 青森県, 11 1 横浜町, 12 1 むつ市, 2 - 神奈川県, 21 2 横浜市西区, 22 2 横浜市中区"),
+)
+
+# A town mustn't read as a prefecture, even its own, or as a ward.
+check(
+    (reports([11, 22, 31, 32, 51], 4), ["震度４　　石川町　小松　長野市　中野市　小松島"]),
+    width=60, height=4, places=saved(
+        "1 - 福島県, 11 1 石川町, 12 1 郡山市, 2 - 石川県, 21 2 金沢市, 22 2 小松市, "
+        "3 - 長野県, 31 3 長野市, 32 3 中野市, 33 3 松本市, 4 - 東京都, 41 4 中野区, 42 4 大田区, "
+        "5 - 徳島県, 51 5 小松島市, 52 5 鳴門市"
+    ),
+)
+
+# A meaning that the list lacks isn't known, so the caller lists a place that never reports.
+AOMORI = "1 - 青森県, 11 1 東北町, 12 1 むつ市"
+check(("report 1 11 6+", ["震度６強　東北"]), width=40, height=4, places=saved(AOMORI))
+check(("report 1 11 6+", ["震度６強　東北町"]), width=40, height=4, places=saved(f"{AOMORI}, 2 - 東北"))
