@@ -110,6 +110,17 @@ pub proof fn short_names_mislead_nobody(places: [Place]) {
       }
     }
   }
+
+  // A short name and a kind of place never start the name of a place with other towns.
+  claim if Atlas.new(places) returns whole and Atlas.with_short_names(places) returns short {
+    every at, area in short.areas {
+      every place in places {
+        if area.label != whole.areas[at].label and atlases.could_start(area.label, place, places) {
+          hierarchy.are_towns_of(area.towns, place.code, places)
+        }
+      }
+    }
+  }
 }
 
 // Viewers aren't silently left believing in shaking that has been corrected away.

@@ -176,6 +176,17 @@ pub spec fn is_long_town(code: Int, places: [Place]) -> Bool {
     and any place in places { place.code == code and endings.is_long(place.name) }
 }
 
+// Whether a label and then 都, 道, 府, 県, 市, 区, 町 or 村 read as the whole or the start of this
+// place's name, after any of its regions. If they end inside a region's name, that region counts.
+pub spec fn could_start(label: Str, place: Place, places: [Place]) -> Bool {
+  any root: Text {
+    endings.is_root_of(root, place.name) and any outer_names: List<Text> {
+      hierarchy.are_outer_names(outer_names, place.code, places)
+        and names.reads_as(label, root, outer_names)
+    }
+  }
+}
+
 // Whether a label without its ending could mean no other towns, whichever ending a viewer supplies.
 pub spec fn is_clear_stem(stem: Str, towns: [Int], places: [Place]) -> Bool {
   is_unambiguous(stem, towns, places) and every place in places {

@@ -26,6 +26,22 @@ pub spec fn is_long_town(code: Int, glossary: Glossary) -> Bool {
   }
 }
 
+// Whether a character reads as one of the eight that say what kind of place a name is.
+spec fn is_kind(character: Str) -> Bool {
+  opaque
+
+  names.reading_key(character) is "都" | "道" | "府" | "県" | "市" | "区" | "町" | "村"
+}
+
+// Whether a name starts with this root and then a kind of place, as 横浜市中区 does with 横浜.
+pub spec fn is_root_of(root: [u8], name: Str) -> Bool {
+  opaque
+
+  any at in 0..name.size {
+    name.is_boundary(at) and root == name.bytes[..at] and is_kind(name[at..].first_chars(1))
+  }
+}
+
 // Whether a label, with some ending after it, could mean this place, which has other towns.
 pub spec fn could_be_short_for(label: Str, towns: [Int], code: Int, glossary: Glossary) -> Bool {
   opaque

@@ -34,6 +34,7 @@ const readings: List<(Text, Text)> = [
   ("\u{e0100}", ""),
   ("\u{fe00}", ""),
   ("\u{fa10}", "塚"),
+  ("\u{fa26}", "都"),
   ("ﾆｾｺ", "ニセコ"),
   ("Ａ", "A"),
   ("ハ\u{3099}", "バ"),
@@ -71,6 +72,19 @@ fn random_places(edit rng: random.Rng, may_share_names: Bool, most: Int = 16) ->
 fn Quake.add_endings(edit self, edit rng: random.Rng) {
   for edit place in @places {
     place.name.add(["", "", "区", "市", "市", "町", "町", "村", "市市", "町市"][rng.below(10)])
+  }
+}
+
+// Names some places after others, as a prefecture may be after its capital or a ward after its
+// city.
+fn Quake.add_namesakes(edit self, edit rng: random.Rng) {
+  for _ in 0..rng.below(4) {
+    forms = @short_addresses(@places[rng.below(@places.size)].code)
+    start = without_last(forms[rng.below(forms.size)])
+    kind = ["都", "\u{fa26}", "道", "府", "県", "市", "区", "町", "村", "郡", "島"][rng.below(11)]
+    rest = ["", "\u{e0100}", "市", "中区"][rng.below(4)]
+    at = rng.below(@places.size)
+    @places[at].name = start + kind + rest
   }
 }
 
@@ -373,6 +387,16 @@ fn Quake.label_of(self, code: Int) -> Text? {
   if @short_towns.has(code) { without_last(label) } else { label }
 }
 
+// Whether a town's short label and a kind of place start some way of writing other towns' place.
+fn Quake.starts_another_name(self, label: Str, town: Int) -> Bool {
+  starts = "都道府県市区町村".char_list().map(kind => reading("{label}{kind}"))
+  @places.any(place => {
+    forms = @short_addresses(place.code).map(form => reading(form))
+    forms.any(form => starts.any(start => form.starts_with(start)))
+      and @towns_in(place.code) != [town]
+  })
+}
+
 // Shortens the towns that the ticket says to, except where a name could then mean two places.
 fn Quake.shorten_names(edit self) {
   @short_towns = @towns().filter(town => {
@@ -382,6 +406,7 @@ fn Quake.shorten_names(edit self) {
     name.char_list().last() is some('市' | '町' | '村')
       and cells(without_last(name)) >= 4
       and guesses.all(guess => @towns_in(guess.code) == [town])
+      and not @starts_another_name(without_last(label), town)
   })
 
   loop {
@@ -743,6 +768,7 @@ test "short names are those that the model gives, and each means one place" (see
   for _ in 0..10 {
     var quake = Quake { places: random_places(edit rng, true) }
     quake.add_endings(edit rng)
+    quake.add_namesakes(edit rng)
     (_, atlas) = checked_short_atlas(edit quake)
     for place in quake.places {
       area = atlas.areas.first_where(area => area.code == place.code)
@@ -762,6 +788,7 @@ test "bulletins with short names keep every rule, and say what whole names would
   var rng = random.new(seed)
   var quake = Quake { places: random_places(edit rng, may_share_names) }
   quake.add_endings(edit rng)
+  quake.add_namesakes(edit rng)
   (whole, short) = checked_short_atlas(edit quake)
   var viewer = Viewer {}
   for _ in 0..5 {
