@@ -1,13 +1,7 @@
 # Notes
 
 ## Open questions about the spec
-1. Short names clash with rule 4, since 釧路市 and 釧路町 would both be 釧路. The rule wins, and such
-   towns are written as they are without short names. Where a region in front would settle it, as in
-   長野県朝日 for 朝日村, would that be better? It's longer than the ending, so it isn't used.
-2. The demo's 能登町 and 加賀市 keep their endings, or the regions 石川県能登 and 石川県加賀 would read
-   as those towns, just as 富山県朝日 is a town. Is that wanted?
-3. 富山市 is 富山, though there's a 富山県, since only 市, 町 and 村 are ever left off. Could viewers
-   take it for the prefecture?
+None.
 
 ## Rules that must always hold
 A town's *told* intensity is the one that it was last shown with, however many bulletins ago. It has
@@ -29,6 +23,8 @@ intensity that any of its towns has now, or has as its told intensity.
 8. Leaving a town out never causes a false mark or withdrawal, and never loses a true one: an
    overstated town stays due until viewers are told.
 9. No due name is left out while a lighter one is shown.
+10. No short name, with 都, 道, 府, 県, 市, 区, 町 or 村 after it, starts the name of a listed place
+    with other towns.
 
 ## Other rules that a user would notice
 **Reports**
@@ -63,7 +59,11 @@ intensity that any of its towns has now, or has as its told intensity.
 - A town keeps its ending if the shorter text could mean a place with other towns, either as it
   stands or with 市, 町 or 村 after it. That place may be a region, as 川崎市 is for 川崎町, or a town
   that keeps its own ending or hasn't reported.
+- It keeps it if the shorter text, as it would be shown, and one of rule 10's characters are the
+  whole or the start of the name of a place with other towns. That name may have any of its regions
+  in front, and characters read alike as for shared names. A town's own prefecture counts.
 - It also keeps it if a name that can go on air whole, for other towns, could then mean it.
+- A town that keeps its ending gets no further region in front.
 - An ending with a variation selector after it stays, since it isn't the last character.
 
 **Pages**

@@ -147,7 +147,13 @@ one place only, so some stay as they are without the setting:
 | Regions | 相模原市, if it's a region of wards |
 | Towns with less than four cells before the ending | 津市 |
 | Towns whose short name could mean another place | 釧路市 and 釧路町, or 川崎町 if there's a 川崎市 |
+| Towns whose short name, with 都, 道, 府, 県, 市, 区, 町 or 村 after it, starts another place's name | 富山市 in 富山県, 中野市 if there's a 中野区, or 横浜町 if there's a 横浜市中区 |
 | Towns that another name would then read as | the demo's 能登町, for its region 石川県能登 |
+
+**A list can't show every meaning.** 東北町 still becomes 東北, and a shared 南部町 can become
+鳥取県南部, though both read as much larger areas. To keep such a town's ending, list a place of that
+name, 東北 or 鳥取県南部, that never reports. Put it in no region, since it counts as a town, and would
+keep its region's name off the screen.
 
 ## What's proved, and what's only tested
 
@@ -181,10 +187,11 @@ Proved, about short names:
 - The same lists are accepted as without them, and the others are refused for the same reasons.
 - Only a town's name is shortened, only by a last 市, 町 or 村, and only if at least four cells of its
   own name remain.
-- A short name doesn't read as another place, even with 市, 町 or 村 after it. **No other ending is
-  considered,** so 石川町 can be 石川 though there's a 石川県, and 中野市 中野 though there's a 中野区.
+- A short name doesn't read as another place, even with 市, 町 or 村 after it.
+- Nor does it read as all that comes before a 都, 道, 府, 県, 市, 区, 町 or 村 in the name of a listed
+  place with other towns, whichever of that place's regions you put in front.
 - No other place's name reads as a town that was shortened, as 石川県能登 would for a short 能登町.
-- A town that's long enough is always shortened, unless that would break one of those two rules.
+- A town that's long enough is always shortened, unless that would break one of those three rules.
 
 Proved, about what's refused:
 - These are always refused. On a screen at least `captions_safe_width` wide and one line high,

@@ -187,10 +187,13 @@ pub spec fn could_start(label: Str, place: Place, places: [Place]) -> Bool {
   }
 }
 
-// Whether a label without its ending could mean no other towns, whichever ending a viewer supplies.
+// Whether a label without its ending could mean no other towns, whatever kind of place a viewer
+// takes it for.
 pub spec fn is_clear_stem(stem: Str, towns: [Int], places: [Place]) -> Bool {
   is_unambiguous(stem, towns, places) and every place in places {
-    if could_be_short_for(stem, place, places) { hierarchy.are_towns_of(towns, place.code, places) }
+    if could_be_short_for(stem, place, places) or could_start(stem, place, places) {
+      hierarchy.are_towns_of(towns, place.code, places)
+    }
   }
 }
 
@@ -203,6 +206,8 @@ pub spec fn could_be_taken_for(area: Area, town: Int, places: [Place]) -> Bool {
 
 // Makes an atlas as `new` does, but shows towns without a last 市, 町 or 村. A town keeps its
 // ending if less than four cells of its name would remain, or if a name could then mean two places.
+// It also keeps it if the short name and 都, 道, 府, 県, 市, 区, 町 or 村 start another place's
+// name.
 export fn Atlas.with_short_names(places: [Place]) -> Atlas fails PlaceProblem {
   // The same lists are accepted, and only the labels differ.
   claim if Atlas.new(places) fails refusal { fails problem and problem == refusal }

@@ -154,7 +154,7 @@ test "towns keep their endings if the rest only differs in how it's encoded" {
 test "a short name is never another place's whole name" {
   expect short_labels(["能登/能登町", "能登/輪島市"]) == ["能登", "能登町", "輪島"]
   expect short_labels(["大町市", "大町"]) == ["大町市", "大町"]
-  expect short_labels(["四日市市", "四日市"]) == ["四日市市", "四日"]
+  expect short_labels(["四日市市", "四日市"]) == ["四日市市", "四日市"]
 }
 
 test "a short name can't be read as a region and another town" {
@@ -178,6 +178,28 @@ test "a town isn't shortened to a prefecture, even its own, or to a ward" {
   expect short_labels(["長野県/中野市", "東京都/中野区"]) == ["中野市", "中野区"]
 }
 
+test "only the eight kinds of place make a short name start another, however they're encoded" {
+  kind = each("都", "\u{fa26}", "道", "府", "県", "市", "区", "町", "村")
+  expect short_labels(["ニセコ町", "ﾆｾｺ{kind}北"]) == ["ニセコ町", "ﾆｾｺ{kind}北"]
+  expect short_labels(["小松市", "小松島市", "小松郡", "東小松{kind}北"])[..2] == ["小松", "小松島"]
+}
+
+test "a short name is judged as it's shown, and the name that it starts may have regions in front" {
+  expect short_labels(["甲県/朝日町", "乙県/朝日町", "甲県/北部/朝日区"])
+    == ["甲県", "甲県朝日町", "朝日区", "乙県朝日"]
+  expect short_labels(["東村山市", "東/北部/村山区"]) == ["東村山市", "村山区"]
+}
+
+test "a prefecture with no other town doesn't stop its namesake from being short" {
+  expect short_labels(["富山県/富山市"]) == ["富山"]
+}
+
+test "a meaning that the list lacks keeps a town's ending only once it's listed" {
+  paths: List<Str> = ["鳥取県/南部町", "山梨県/南部町"]
+  expect short_labels(paths) == ["鳥取県南部", "山梨県南部"]
+  expect short_labels(paths + ["鳥取県南部"]) == ["鳥取県南部町", "山梨県南部", "鳥取県南部"]
+}
+
 test "a town keeps its ending if another place's name would read as its short one" {
   expect short_labels(["石川県/石川県能登/能登町", "石川県/石川県能登/輪島市"])
     == ["石川県能登", "能登町", "輪島"]
@@ -187,11 +209,12 @@ test "a town keeps its ending if another place's name would read as its short on
 
 test "a name that never goes on air doesn't stop a town from being short" {
   expect short_labels(["石川県/能登町", "石川県/石川県能登/輪島市"]) == ["石川県", "能登", "輪島"]
-  expect short_labels(["甲県/四日市市", "乙県/四日市市", "丙県/四日市"])
-    == ["甲県四日市", "乙県四日市", "四日"]
 }
 
 test "a town that has to keep its ending can make others keep theirs" {
+  expect short_labels(["甲県/四日市市", "乙県/四日市市", "丙県/四日市"])
+    == ["甲県四日市市", "乙県四日市市", "四日市"]
+
   paths: List<Str> = ["甲県/四日市市", "乙県/四日市市", "丙県/四日市", "丁郡/丙県四日"]
   expect short_labels(each(paths, paths.reversed())).sorted()
     == ["丙県四日", "乙県四日市市", "四日市", "甲県四日市市"]

@@ -7,6 +7,9 @@ import ./width { cells, cells_of }
 
 const endings: List<Text> = ["市", "町", "村"]
 
+// What a viewer might put after a short name, to say what kind of place it is.
+const kinds: List<Text> = ["都", "道", "府", "県", "市", "区", "町", "村"]
+
 // The cells of its own name that a town has to be left with.
 const least_cells = 4
 
@@ -51,13 +54,26 @@ pub spec fn could_be_short_for(label: Str, towns: [Int], code: Int, glossary: Gl
   }
 }
 
-// Whether a stem couldn't mean other towns than these, with an ending or without.
+// Whether a stem reads as a root of the name of a place with other towns than these.
+pub spec fn starts_another_name(stem: Str, towns: [Int], nodes: [Node]) -> Bool {
+  opaque
+
+  any node in nodes {
+    node.towns != towns and any root: Text {
+      is_root_of(root, node.name) and names.reads_as(stem, root, node.outer_names)
+    }
+  }
+}
+
+// Whether a stem couldn't mean other towns than these, with an ending or without, or as a root.
 pub spec fn is_clear(stem: Str, towns: [Int], glossary: Glossary) -> Bool {
   opaque
 
-  not glossary.is_misleading(stem, towns) and every text: Text {
-    if is_stem_of(stem, text) { not glossary.is_misleading(text, towns) }
-  }
+  not glossary.is_misleading(stem, towns)
+    and not starts_another_name(stem, towns, glossary.nodes)
+    and every text: Text {
+      if is_stem_of(stem, text) { not glossary.is_misleading(text, towns) }
+    }
 }
 
 pub spec fn may_be_short(area: Area, glossary: Glossary) -> Bool {
@@ -91,6 +107,8 @@ pub fn leave_off(areas: [Area], glossary: Glossary) -> List<Area> {
     }
   }
 
+  root_nodes = under_each_root(glossary.nodes)
+  roots = Glossary.new(root_nodes)
   long_towns = Set.of(glossary.nodes.filter(has_spare_ending).map(node => node.code))
   var short = Map<Int, Area>(), whole = List<Area>()
   prove every code: Int { long_towns.has(code) == is_long_town(code, glossary) }
@@ -102,7 +120,7 @@ pub fn leave_off(areas: [Area], glossary: Glossary) -> List<Area> {
         and (short.has(done.code) or whole.has(done))
     }
 
-    if long_towns.has(area.code) and has_clear_stem(area, glossary) {
+    if long_towns.has(area.code) and has_clear_stem(area, glossary, roots) {
       short[area.code] = area
     } else {
       whole.push(area)
@@ -268,14 +286,74 @@ fn with_each_ending(stem: Str) -> List<Text> {
   endings.map(ending => stem + ending)
 }
 
+// Whether each place is there under each root of its name, and nothing else is.
+spec fn are_roots_of(roots: [Node], nodes: [Node]) -> Bool {
+  opaque
+
+  (every root in roots {
+    any node in nodes { is_under_root(root, node) }
+  })
+    and every node in nodes {
+      every name: Text {
+        if is_root_of(name, node.name) {
+          any root in roots { root.name == name and is_under_root(root, node) }
+        }
+      }
+    }
+}
+
+spec fn is_under_root(root: Node, node: Node) -> Bool {
+  is_root_of(root.name, node.name)
+    and root.towns == node.towns
+    and root.outer_names == node.outer_names
+}
+
+// Returns each place once for each root of its name, with that root in place of the name.
+fn under_each_root(nodes: [Node]) -> List<Node> {
+  claim are_roots_of(result, nodes)
+
+  nodes.flat_map(node => roots_of(node.name).map(name => Node { ..node, name }))
+}
+
+// Returns all that comes before each kind of place in a name, so 横浜市中区 has 横浜 and 横浜市中.
+// 町田市 has an empty root too, which counts once a region is in front of it.
+fn roots_of(name: Str) -> List<Text> {
+  claim every root in result { is_root_of(root, name) }
+  claim every root: Text {
+    if is_root_of(root, name) {
+      any each in result { each == root }
+    }
+  }
+
+  var roots = List<Text>()
+  for at in 0..name.size {
+    invariant every root in roots { is_root_of(root, name) }
+    invariant every done in 0..at {
+      if name.is_boundary(done) and is_kind(name[done..].first_chars(1)) {
+        any root in roots { root.bytes == name.bytes[..done] }
+      }
+    }
+
+    if name.is_boundary(at) and kinds.has(names.reading_key(name[at..].first_chars(1))) {
+      roots.push(name[..at])
+    }
+  }
+
+  roots
+}
+
 // Whether a label without its ending couldn't mean any other place. A viewer can't tell which
-// ending was left off, or that any was.
-fn has_clear_stem(area: Area, glossary: Glossary) -> Bool {
+// ending was left off, or that any was, or that the place is a town.
+fn has_clear_stem(area: Area, glossary: Glossary, roots: Glossary) -> Bool {
+  proved require are_roots_of(roots.nodes, glossary.nodes)
   claim result == any stem: Text {
     is_stem_of(stem, area.label) and is_clear(stem, area.towns, glossary)
   }
 
   stem = stem_of(area.label) else return false
+  prove roots.is_misleading(stem, area.towns)
+    == starts_another_name(stem, area.towns, glossary.nodes)
   not glossary.could_mislead(stem, area.towns)
+    and not roots.could_mislead(stem, area.towns)
     and not with_each_ending(stem).any(text => glossary.could_mislead(text, area.towns))
 }

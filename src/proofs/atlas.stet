@@ -46,7 +46,12 @@ proof fn misleading_agrees(text: Str, town: Int, glossary: Glossary, places: [Pl
   claim glossary.is_misleading(text, [town]) == not is_unambiguous(text, [town], places)
 
   meanings_agree(glossary, places)
-  prove every node in glossary.nodes {
+  only_towns_agree(town, glossary, places)
+}
+
+proof fn only_towns_agree(town: Int, glossary: Glossary, places: [Place]) {
+  require is_glossary_of(glossary, places)
+  claim every node in glossary.nodes {
     hierarchy.are_towns_of([town], node.code, places) == (node.towns == [town])
   } by {
     if hierarchy.are_towns_of([town], node.code, places) { only_town(node.towns, town) }
@@ -58,11 +63,28 @@ proof fn only_town(towns: [Int], town: Int) {
   claim towns == [town]
 }
 
+proof fn starts_agree(stem: Str, town: Int, glossary: Glossary, places: [Place]) {
+  require is_glossary_of(glossary, places)
+  claim endings.starts_another_name(stem, [town], glossary.nodes) == any place in places {
+    could_start(stem, place, places) and not hierarchy.are_towns_of([town], place.code, places)
+  }
+
+  only_towns_agree(town, glossary, places)
+  prove every node in glossary.nodes {
+    every outer_names: List<Text> {
+      if hierarchy.are_outer_names(outer_names, node.code, places) {
+        outer_names == node.outer_names
+      }
+    }
+  }
+}
+
 proof fn clear_stems_agree(stem: Str, town: Int, glossary: Glossary, places: [Place]) {
   require is_glossary_of(glossary, places)
   claim endings.is_clear(stem, [town], glossary) == is_clear_stem(stem, [town], places)
 
   misleading_agrees(stem, town, glossary, places)
+  starts_agree(stem, town, glossary, places)
   prove every text: Text {
     glossary.is_misleading(text, [town]) == not is_unambiguous(text, [town], places)
   } by {
