@@ -124,6 +124,17 @@ test "a region has its towns' mark if they agree, and a mark of its own if they 
   expect drawn(last_bulletin([at(:four, [kanazawa]), both])) == ["震度４＿＿＊石川県加賀"]
 }
 
+test "a region is shown by its contents if only some of its towns fell" {
+  rest = at(:four, [wajima, suzu, noto, komatsu])
+  expect drawn(last_bulletin([at(:seven, [kanazawa]) + rest, at(:four, [kanazawa]) + rest], 60))
+    == ["震度４＿＿石川県能登地方＿↓金沢市＿小松市"]
+}
+
+test "a region whose towns all fell is named, however far each fell" {
+  first = at(:seven, [kanazawa]) + at(:four, [komatsu])
+  expect drawn(last_bulletin([first, at(:two, [kanazawa, komatsu])])) == ["震度２＿＿↓石川県加賀"]
+}
+
 test "a withdrawn region is listed by its towns" {
   expect drawn(last_bulletin([at(:four, [kanazawa, komatsu]), []])) == ["取り消し＿金沢市＿小松市"]
 }

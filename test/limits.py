@@ -1,4 +1,4 @@
-"""Runs the C caller with limits, on the demo's towns and its first 26 reports.
+"""Runs the C caller with limits, on the demo's towns and by default its first 26 reports.
 
     limits.py COMMAND...
 """
@@ -21,9 +21,9 @@ EVERYTHING = ("", TOP + [
 ])
 
 
-def check(*steps, width=40, height=2):
+def check(*steps, width=40, height=2, reports=REPORTS):
     """Each step has what the feed says before an `air`, and the lines of that bulletin."""
-    feed, expected = list(REPORTS), []
+    feed, expected = list(reports), []
     for number, (commands, lines) in enumerate(steps, 1):
         feed += commands.split(", ") + ["air"]
         pages = [lines[at:at + height] for at in range(0, len(lines), height)]
@@ -139,4 +139,20 @@ check(
     ("withdraw 5", ["震度７　　志賀町", "取り消し　穴水町", "ほか24市区町村　震度６強以下"]),
     ("", ["震度７　　志賀町", "震度６強　七尾市　輪島市　珠洲市", "ほか21市区町村　震度６弱以下"]),
     height=3,
+)
+
+# A town that falls to the rest of its region's intensity is named, and one that rises to it isn't.
+WEST = ["report 9 16202 7"] + [report.replace("5+", "4") for report in REPORTS[9:14]]
+OTHER_FIVE = ["震度４　　氷見市　砺波市　小矢部市", "　　　　　南砺市　射水市"]
+check(
+    ("", ["震度７　　高岡市"] + OTHER_FIVE),
+    ("correct 9 4", ["震度４　　↓高岡市　氷見市　砺波市", "　　　　　小矢部市　南砺市　射水市"]),
+    ("", ["震度４　　富山県西部"]),
+    (", ".join(f"correct {report} 3" for report in range(9, 15)), ["震度３　　↓富山県西部"]),
+    height=4, reports=WEST,
+)
+check(
+    ("correct 9 3", OTHER_FIVE + ["震度３　　高岡市"]),
+    ("correct 9 4", ["震度４　　＊富山県西部"]),
+    height=4, reports=WEST,
 )
