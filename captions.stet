@@ -73,6 +73,14 @@ spec fn has_right_change(entry: Entry, previous: Bulletin?) -> Bool {
   changes.sums_up(entry.change, town_changes)
 }
 
+spec fn shows_each_fall(entry: Entry, previous: Bulletin?) -> Bool {
+  every town in entry.towns {
+    if entry.intensity is not none and is_overstated_at(town, entry.intensity, previous) {
+      entry.change is :lowered and entry.text.bytes.starts_with("↓")
+    }
+  }
+}
+
 // Whether a town's name and the mark for a change don't fit on a line of their own.
 spec fn is_too_long(town: Int, change: Change, atlas: Atlas, screen: Screen) -> Bool {
   any area in atlas.areas {
@@ -222,6 +230,11 @@ export fn compose(
   // Whatever changed is marked, and nothing else is.
   claim if succeeds {
     every entry in result.entries() { has_right_change(entry, previous) }
+  }
+
+  // Whenever a town is shown weaker than viewers were last told, the name that stands for it has ↓.
+  claim if succeeds {
+    every entry in result.entries() { shows_each_fall(entry, previous) }
   }
 
   // The next bulletin is judged against what viewers saw last, however long ago that was.

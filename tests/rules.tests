@@ -222,6 +222,11 @@ fn Quake.is_overstated(self, town: Int, viewer: Viewer) -> Bool {
   @level_of(town) < viewer.level_of(town)
 }
 
+fn Quake.is_partly_overstated(self, code: Int, viewer: Viewer) -> Bool {
+  towns = @towns_in(code)
+  0 < towns.count(town => @is_overstated(town, viewer)) < towns.size
+}
+
 fn Quake.due_towns(self, viewer: Viewer, lowest: Intensity?) -> List<Int> {
   @towns().filter(town => @is_overstated(town, viewer) or @level_of(town) >= max(1, level(lowest)))
 }
@@ -353,7 +358,8 @@ fn expect_one_meaning(label: Str, code: Int, quake: Quake) {
   expect fits.all(place => quake.towns_in(place.code) == quake.towns_in(code))
 }
 
-// With no shared names, a due region is passed over only if it's too wide, or has just one child.
+// With no shared names, a due region is passed over only if it's too wide, has just one child or
+// is partly overstated.
 fn expect_shortest(entries: [Entry], quake: Quake, viewer: Viewer, due: [Int], screen: Screen) {
   for entry in entries {
     expect entry.text == quake.change_since(viewer, entry.place).1 + quake.shown_name(entry.place)
@@ -363,7 +369,10 @@ fn expect_shortest(entries: [Entry], quake: Quake, viewer: Viewer, due: [Int], s
         .all(town => due.has(town) and quake.level_of(town) == level(entry.intensity))
       text = quake.change_since(viewer, region).1 + quake.place(region).name
       has_one_child = quake.places.count(place => place.parent == region) == 1
-      expect not agrees or 10 + cells(text) > screen.width or has_one_child
+      expect not agrees
+        or 10 + cells(text) > screen.width
+        or has_one_child
+        or quake.is_partly_overstated(region, viewer)
     }
   }
 }
@@ -433,7 +442,7 @@ fn Quake.names_at(
 ) -> List<Name> {
   children = @children_of(code)
   agrees = @towns_in(code).all(town => due.has(town) and @level_of(town) == wanted)
-  if agrees and @label_of(code) is some(label) {
+  if agrees and not @is_partly_overstated(code, viewer) and @label_of(code) is some(label) {
     text = @change_since(viewer, code).1 + label
     is_named = children.is_empty() or (wanted > 0 and 10 + cells(text) <= width)
     if is_named { return [Name { place: code, text }] }
