@@ -25,6 +25,8 @@ intensity that any of its towns has now, or has as its told intensity.
 9. No due name is left out while a lighter one is shown.
 10. No short name, with 都, 道, 府, 県, 市, 区, 町 or 村 after it, starts the name of a listed place
     with other towns.
+11. Whenever a town is shown weaker than viewers were last told, the name that stands for it has ↓.
+    A withdrawn town has its heading instead.
 
 ## Other rules that a user would notice
 **Reports**
@@ -49,7 +51,8 @@ intensity that any of its towns has now, or has as its told intensity.
 - A list of places is refused if even a town's whole address could mean a place with other towns.
   The caller then gives that town a region of its own, or another name.
 - A region isn't named if it has just one child, if no form of its name is unambiguous, or if its
-  name doesn't fit on a line. Its contents are shown instead.
+  name doesn't fit on a line. Nor is it if some of its towns are overstated and others aren't. Its
+  contents are shown instead.
 - A name is refused if it's empty, has a space or an invisible character, or starts with an accent,
   a voicing mark or a mark for a change. Any visible character is allowed, whatever the font has.
 

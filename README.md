@@ -14,8 +14,10 @@ show towns by short names.
 |-|-|
 | ＋ | was never shown, or was last shown as withdrawn |
 | ↑ ↓ | is stronger or weaker than it was last shown |
-| ＊ | is a region whose towns didn't all change in the same way |
+| ＊ | is a region whose towns didn't all change in the same way, and none of which fell |
 | under 取り消し | is a town that was shown, and has no report left. These come last |
+
+If only some of a region's towns fell, its contents are shown instead, so that those have ↓.
 
 ## Build it and try it
 
@@ -84,7 +86,7 @@ int main(void) {
   unless the call is inside `captions_TRY`.
 
 Loading 1,880 towns and making two bulletins from 4,700 reports takes the small caller about 15 ms,
-with or without a page limit. Short names add about 5 ms.
+with or without a page limit. Short names add about 15 ms.
 
 ## Keep it short
 
@@ -173,6 +175,8 @@ Proved, for every bulletin that's returned:
   previous one passed on. So an overstated town that's left out stays due.
 - A name is marked as the table above says, judged town by town against what the previous bulletin
   passed on. What hasn't changed has no mark, and nor has anything in a first bulletin.
+- Whenever a town is shown with weaker shaking than viewers were last told, the name that stands for
+  it has ↓.
 - After its mark, a name is the whole name that you gave the place, with the names of none, one or
   all of its regions in front. With short names, a town's may lack its last 市, 町 or 村.
 - A name means one place only. No other place in your list reads the same, whichever of its regions
@@ -214,7 +218,7 @@ Only tested, by examples and against a plain model on random earthquakes, screen
 - Which characters read alike, as ﾆｾｺ and ニセコ do, and which region goes in front of a shared name.
 - Places with the same intensity are in the order of your hierarchy.
 - The largest region that fits is used, even for towns that wouldn't fit by themselves, unless it
-  has just one child or no unambiguous name.
+  has just one child or no unambiguous name, or only some of its towns fell.
 - Lines and pages are filled.
 - With no page limit, short names give the same places in the same order as whole ones.
 - How many names get room under a page limit, that other ties go by the usual order, and that all

@@ -274,6 +274,7 @@ export fn compose(
   }
 
   prove every entry in entries { has_right_change(entry, previous) }
+  prove every entry in entries { shows_each_fall(entry, previous) }
 
   // A name that doesn't fit is a single town's, and is as wide as its mark and its label together.
   prove every entry in entries {

@@ -169,6 +169,13 @@ test "a town that's too long for the screen does no harm while its region stands
   expect captions(at(:three, [fuchu_tokyo]), 16) fails :too_narrow(fuchu_tokyo)
 }
 
+test "a town that's too long for the screen is refused once a fall splits its region" {
+  first = last_bulletin([at(:four, [chofu])], 20)
+  reports = at(:three, [fuchu_tokyo, chofu])
+  screen = Screen { width: 20, height: 9 }
+  expect compose(sample_atlas(), reports, [], screen, first) fails :too_narrow(fuchu_tokyo)
+}
+
 test "regrouping for another screen marks nothing" {
   reports = at(:two, [wajima, suzu, noto])
   (wide, narrow) = (last_bulletin([reports], 24), last_bulletin([reports], 23))
@@ -268,12 +275,21 @@ test "choosing stops at the first name that doesn't fit, though a later one woul
   ]
 }
 
-test "a region with one overstated town gets room before stronger places, and is kept whole" {
+test "a region's one overstated town gets room before stronger places, and the rest wait" {
   previous = last_bulletin([at(:four, [komatsu])])
   reports =
     at(:seven, [wajima]) + at(:four, [suzu]) + at(:three, [noto]) + at(:two, [kanazawa, komatsu])
   expect drawn(limited(reports + at(:one, [chofu]), Limits { pages: 2 }, previous))[2..]
-    == ["震度２＿＿＊石川県加賀", "ほか2市区町村＿震度３以下"]
+    == ["震度２＿＿↓小松市", "ほか3市区町村＿震度３以下"]
+}
+
+test "a region whose towns all fell has the weight of the heaviest, and is kept whole" {
+  (heavy, light) = each((kanazawa, komatsu), (komatsu, kanazawa))
+  previous = last_bulletin([at(:five_lower, [heavy]) + at(:three, [light])])
+  reports =
+    at(:seven, [wajima]) + at(:six_upper, [suzu]) + at(:four, [noto]) + at(:two, [heavy, light])
+  expect drawn(limited(reports + at(:one, [chofu]), Limits { pages: 2 }, previous))[2..]
+    == ["震度２＿＿↓石川県加賀", "ほか2市区町村＿震度４以下"]
 }
 
 test "a closing line has its count and intensity as data, and no other line has a count" {

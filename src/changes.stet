@@ -93,6 +93,11 @@ pub fn History.is_overstated(self, town: Int) -> Bool {
   Int(now) < Int(before)
 }
 
+// Whether some of these towns are overstated, and others aren't.
+pub fn History.is_partly_overstated(self, towns: [Int]) -> Bool {
+  towns.any(town => @is_overstated(town)) and not towns.all(town => @is_overstated(town))
+}
+
 // Whether a town should be shown, if there's room.
 pub fn History.is_due(self, town: Int) -> Bool {
   is_news = @now.get(town) is some(now) and Int(now) >= Int(@lowest else :one)

@@ -19,6 +19,8 @@ pub spec fn is_accurate(entry: Entry, history: History) -> Bool {
   (every town in entry.towns { history.now.get(town) == entry.intensity })
     and (entry.intensity is not none or entry.towns == [entry.place])
     and changes.sums_up(entry.change, history.changes_of(entry.towns))
+    and (entry.change is not :mixed
+      or every town in entry.towns { not history.is_overstated(town) })
 }
 
 // Only a town is ever chosen though its name doesn't fit.
@@ -43,7 +45,7 @@ pub spec fn shows(entries: [Entry], town: Int) -> Bool {
 
 // Returns names for the due towns that have an intensity, strongest first, and then for those that
 // were withdrawn. Equals are in the atlas's order. The largest region whose towns all have the same
-// intensity stands for them, if its name fits on a line.
+// intensity stands for them, if its name fits on a line and all or none of them are overstated.
 pub fn entries(atlas: Atlas, history: History, screen_width: Int) -> List<Entry> {
   claim is_strongest_first(result)
   claim every entry in result { is_good_choice(entry, atlas, history, screen_width) }
@@ -121,6 +123,9 @@ fn entries_at(
     if not area.towns.all(town => history.is_listed_at(town, intensity) and not shown.has(town)) {
       continue
     }
+
+    // Such a region's ＊ wouldn't tell viewers that any town fell.
+    if history.is_partly_overstated(area.towns) { continue }
 
     entry = entry_for(area, intensity, history)
     if area.is_region() and (intensity is none or layout.width_needed(entry.text) > screen_width) {
