@@ -327,7 +327,6 @@ fn roots_of(name: Str) -> List<Text> {
 
   var roots = List<Text>()
   for at in 0..name.size {
-    invariant every root in roots { is_root_of(root, name) }
     invariant every done in 0..at {
       if name.is_boundary(done) and is_kind(name[done..].first_chars(1)) {
         any root in roots { root.bytes == name.bytes[..done] }

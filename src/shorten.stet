@@ -1,5 +1,7 @@
 // Cuts a bulletin down to its page limit.
 
+part proofs/shorten
+
 import ./bulletin { Bulletin, Entry, is_strongest_first, strength, times_shown }
 import ./changes { History }
 import ./layout { Screen }
@@ -173,6 +175,8 @@ fn fill(entries: [Entry], history: History, screen: Screen, page_limit: Int) -> 
   var best = Bulletin { pages: [] }, fitting = 0, too_many = queue.size
   while too_many - fitting > 1 {
     invariant is_choice_of(best.entries(), entries) and lacks_a_town(best.entries(), entries)
+
+    // Each try is the front of the queue, so it doesn't matter where the search ends.
     invariant are_heaviest(best.entries(), entries, history)
 
     count = fitting + (too_many - fitting) / 2
@@ -188,46 +192,6 @@ fn fill(entries: [Entry], history: History, screen: Screen, page_limit: Int) -> 
   }
 
   best
-}
-
-proof fn front_is_heaviest(
-  chosen: [Entry],
-  entries: [Entry],
-  queue: [Entry],
-  count: Int,
-  history: History,
-) {
-  require are_known_by_place(entries),
-    every entry in entries { entry.towns.size >= 1 and queue.has(entry) }
-  require 0 <= count <= queue.size, every entry in queue { entries.has(entry) }
-  require every later in count..queue.size {
-    every earlier in 0..count {
-      priority_of(queue[earlier].towns, history) >= priority_of(queue[later].towns, history)
-    }
-  }
-
-  require every entry in chosen { entries.has(entry) }
-  require every entry in entries {
-    chosen.has(entry) == not is_named(entry.place, queue[count..])
-  }
-
-  claim are_heaviest(chosen, entries, history)
-
-  prove every entry in chosen { queue[..count].has(entry) }
-  prove every town: Int {
-    if times_shown(chosen, town) == 0 and times_shown(entries, town) > 0 {
-      any other in queue[count..] { other.towns.has(town) }
-    }
-  } by {
-    prove any other in entries { other.towns.has(town) }
-    prove every other in chosen { not other.towns.has(town) }
-  }
-
-  prove every entry in chosen {
-    every other in queue[count..] {
-      every town in other.towns { ranks_with(entry, town, history) }
-    }
-  }
 }
 
 // Returns all the entries but those that have to wait, in their usual order.
