@@ -86,7 +86,7 @@ int main(void) {
   unless the call is inside `captions_TRY`.
 
 Loading 1,880 towns and making two bulletins from 4,700 reports takes the small caller about 15 ms,
-with or without a page limit. Short names add about 15 ms.
+with or without a page limit. Short names add about as much again.
 
 ## Keep it short
 
@@ -160,7 +160,8 @@ keep its region's name off the screen.
 ## What's proved, and what's only tested
 
 Proved, for every bulletin that's returned:
-- Of the names that are shown, those with stronger shaking come first.
+- Of the names that are shown, those with stronger shaking come first. A page limit can leave out a
+  stronger town to show an overstated one.
 - No due name is left out while a lighter one is shown. Nor is an overstated town left out for a
   name of the same weight that has no overstated town.
 - A name stands for exactly the towns that your list of places puts inside it, at any depth. Each

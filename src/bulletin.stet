@@ -47,7 +47,7 @@ pub type Change =
   | added
   | raised
   | lowered
-  // It's a region, and its towns didn't all change in the same way.
+  // It's a region, and its towns didn't all change in the same way. None of them fell.
   | mixed
   // It's a town that was shown, and has no report left.
   | withdrawn
