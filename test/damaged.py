@@ -1,22 +1,16 @@
 """Checks that the C caller never airs part of a damaged input as if it were all of it.
 
-    damaged.py CALLER FOLDER
-
 Each byte of the places and of the feed is overwritten in turn, and the caller has to refuse that.
 """
-import subprocess
-import sys
+import caller
 
-caller, folder = sys.argv[1:3]
 PLACES = "# Places\n1 - 石川県\n\n2 1 輪島市\n3 1 珠洲市\n".encode()
 FEED = b"# Feed\nreport 1 2 6+\n\nreport 20 3 4\nreport 2 3 7\ncorrect 1 7\nwithdraw 20\nair\n"
 
 
 def run(places, feed):
-    with open(f"{folder}/damaged.txt", "wb") as file:
-        file.write(places)
-    done = subprocess.run([caller, f"{folder}/damaged.txt", "40", "4"], input=feed, capture_output=True)
-    return done.returncode, done.stdout.decode()
+    status, output, _ = caller.run(places, feed, width=40, height=4)
+    return status, output
 
 
 def zeroed(text):

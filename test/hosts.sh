@@ -1,5 +1,8 @@
 #!/bin/sh
 # Builds the library and its C caller, and runs them. It starts in the package's folder.
+#
+# Stet runs the scripts in test/, and these check the built library from C. The folder tests/ is for
+# tests that are written in Stet, and has the model.
 set -eu
 
 out=tmp/hosts
@@ -7,10 +10,10 @@ stet build --lib c captions.stet -o $out
 cc -O2 -Wall -Wextra -Werror -iquote $out hosts/c/caption.c $out/libcaptions.a -pthread -o $out/caption
 
 # Memory errors and leaks fail the test too, on a machine that has valgrind.
-checked=
-if command -v valgrind > /dev/null; then checked="valgrind -q --leak-check=full --error-exitcode=9"; fi
+memory_checker=
+if command -v valgrind > /dev/null; then memory_checker="valgrind -q --leak-check=full --error-exitcode=9"; fi
 
-$checked $out/caption demo/places.txt 40 4 < demo/feed.txt > $out/demo.txt
+$memory_checker $out/caption demo/places.txt 40 4 < demo/feed.txt > $out/demo.txt
 diff -u demo/expected.txt $out/demo.txt
 
 # refused MESSAGE FEED ARGUMENTS...
@@ -59,13 +62,12 @@ printf '1 - \227\326\223\207\n' > $out/shift_jis.txt
 refused "UTF-8" '' $out/shift_jis.txt 40 4
 refused "UTF-8" '' $out/shift_jis.txt 40 4 short
 
-python3 -B test/limits.py $checked $out/caption
-python3 -B test/short.py $out $checked $out/caption
-python3 -B test/damaged.py $out/caption $out
-python3 -B test/nationwide.py $out/caption $out
+for script in changes limits short_names damaged nationwide; do
+  python3 -B test/$script.py $out/caption $memory_checker
+done
 
 # The example in README.md.
 sed -n '/^```c$/,/^```$/{/^```/!p;}' README.md > $out/example.c
 cc -Wall -Wextra -Werror -iquote $out $out/example.c $out/libcaptions.a -pthread -o $out/example
-$checked $out/example > $out/example.txt
+$memory_checker $out/example > $out/example.txt
 echo '震度７　　輪島市' | diff -u - $out/example.txt

@@ -1,12 +1,9 @@
-"""Runs the C caller with limits, on the demo's towns and by default its first 26 reports.
+"""Runs the C caller with a lowest intensity or a page limit, on the demo's first 26 reports."""
+from functools import partial
 
-    limits.py COMMAND...
-"""
-import subprocess
-import sys
+import caller
 
-with open("demo/feed.txt", encoding="utf-8") as file:
-    REPORTS = [line.strip() for line in file if line.startswith("report")][:26]
+check = partial(caller.check, width=40, height=2, reports=caller.DEMO_REPORTS)
 TOP = ["震度７　　志賀町", "震度６強　七尾市　輪島市　珠洲市　穴水町"]
 
 # A first step with no limits.
@@ -19,24 +16,6 @@ EVERYTHING = ("", TOP + [
     "震度４　　富山市　富山県朝日町",
     "震度３　　山形県朝日町",
 ])
-
-
-def check(*steps, width=40, height=2, reports=REPORTS):
-    """Each step has what the feed says before an `air`, and the lines of that bulletin."""
-    feed, expected = list(reports), []
-    for number, (commands, lines) in enumerate(steps, 1):
-        feed += commands.split(", ") + ["air"]
-        pages = [lines[at:at + height] for at in range(0, len(lines), height)]
-        if not pages:
-            expected.append(f"[bulletin {number}, no pages]")
-        for at, page in enumerate(pages, 1):
-            expected += [f"[bulletin {number}, page {at} of {len(pages)}]"] + page
-    output = subprocess.run(
-        sys.argv[1:] + ["demo/places.txt", str(width), str(height)],
-        input="\n".join(feed), stdout=subprocess.PIPE, encoding="utf-8", check=True,
-    ).stdout
-    assert output.splitlines() == expected, output
-
 
 # 富山県西部 counts as its six towns.
 TWO_PAGES = ("pages 2", TOP + ["震度６弱　中能登町", "ほか20市区町村　震度５強以下"])
@@ -139,20 +118,4 @@ check(
     ("withdraw 5", ["震度７　　志賀町", "取り消し　穴水町", "ほか24市区町村　震度６強以下"]),
     ("", ["震度７　　志賀町", "震度６強　七尾市　輪島市　珠洲市", "ほか21市区町村　震度６弱以下"]),
     height=3,
-)
-
-# A town that falls to the rest of its region's intensity is named, and one that rises to it isn't.
-WEST = ["report 9 16202 7"] + [report.replace("5+", "4") for report in REPORTS[9:14]]
-OTHER_FIVE = ["震度４　　氷見市　砺波市　小矢部市", "　　　　　南砺市　射水市"]
-check(
-    ("", ["震度７　　高岡市"] + OTHER_FIVE),
-    ("correct 9 4", ["震度４　　↓高岡市　氷見市　砺波市", "　　　　　小矢部市　南砺市　射水市"]),
-    ("", ["震度４　　富山県西部"]),
-    (", ".join(f"correct {report} 3" for report in range(9, 15)), ["震度３　　↓富山県西部"]),
-    height=4, reports=WEST,
-)
-check(
-    ("correct 9 3", OTHER_FIVE + ["震度３　　高岡市"]),
-    ("correct 9 4", ["震度４　　＊富山県西部"]),
-    height=4, reports=WEST,
 )

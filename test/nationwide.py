@@ -1,17 +1,16 @@
 """Runs the C caller on a whole country, and checks its pages by their text alone.
 
-    nationwide.py CALLER FOLDER [PREFECTURES]
-
-The 47 prefectures come to 1,880 towns and 4,700 stations, which is about what Japan has.
+The 47 prefectures come to 1,880 towns and 4,700 stations, which is about what Japan has. To try a
+larger country, set PREFECTURES in the environment.
 """
+import os
 import random
-import subprocess
-import sys
 import time
 import unicodedata
 
-caller, folder = sys.argv[1:3]
-prefecture_count = int(sys.argv[3]) if len(sys.argv) > 3 else 47
+import caller
+
+PREFECTURES = int(os.environ.get("PREFECTURES", 47))
 WIDTH, HEIGHT = 40, 4
 SCALE = ["1", "2", "3", "4", "5-", "5+", "6-", "6+", "7"]
 HEADINGS = ["震度１", "震度２", "震度３", "震度４", "震度５弱", "震度５強", "震度６弱", "震度６強", "震度７"]
@@ -27,7 +26,7 @@ def add_place(parent, name):
     return len(places) - 1
 
 
-for p in range(prefecture_count):
+for p in range(PREFECTURES):
     prefecture_name = f"第{p}県"
     prefecture = add_place("-", prefecture_name)
     for r in range(4):
@@ -55,9 +54,6 @@ for report in rng.sample(sorted(levels), 200):
     feed.append(f"correct {report} {SCALE[levels[report][1]]}\n")
 feed.append("air\n")
 
-with open(f"{folder}/nation.txt", "w", encoding="utf-8") as file:
-    file.writelines(places)
-
 expected = {}
 for town, level in levels.values():
     expected[town] = max(level, expected.get(town, 0))
@@ -67,13 +63,11 @@ def check(limit, is_short):
     """Checks the second bulletin, and returns how many pages it has."""
     labels = short_labels if is_short else {}
     towns_by_name = {labels.get(label, label): towns for label, towns in towns_by_label.items()}
+    whole_feed = (f"pages {limit}\n" if limit else "") + "".join(feed)
     start = time.monotonic()
-    output = subprocess.run(
-        [caller, f"{folder}/nation.txt", str(WIDTH), str(HEIGHT)] + (["short"] if is_short else []),
-        input=(f"pages {limit}\n" if limit else "") + "".join(feed),
-        stdout=subprocess.PIPE, encoding="utf-8", check=True,
-    ).stdout
+    status, output, errors = caller.run("".join(places).encode(), whole_feed.encode(), WIDTH, HEIGHT, is_short)
     seconds = time.monotonic() - start
+    assert (status, errors) == (0, ""), (status, errors)
 
     pages = [page.splitlines()[1:] for page in output.split("[bulletin 2, ")[1:]]
     for lines in pages:

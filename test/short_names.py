@@ -1,57 +1,35 @@
-"""Runs the C caller with short names.
+"""Runs the C caller with short names."""
+from functools import partial
 
-    short.py FOLDER COMMAND...
-"""
-import subprocess
-import sys
+import caller
 
-folder, command = sys.argv[1], sys.argv[2:]
-with open("demo/feed.txt", encoding="utf-8") as file:
-    REPORTS = ", ".join([line.strip() for line in file if line.startswith("report")][:26])
+check = partial(caller.check, width=32, height=2, short=True)
+check_demo = partial(check, reports=caller.DEMO_REPORTS)
 TOP = ["震度７　　志賀", "震度６強　七尾　輪島　珠洲　穴水"]
 
 
-def check(*steps, places="demo/places.txt", width=32, height=2, setting=("short",), errors=(), status=0):
-    """Each step has what the feed says before an `air`, and the lines of that bulletin."""
-    feed, expected = [], []
-    for number, (commands, lines) in enumerate(steps, 1):
-        feed += commands.split(", ") + ["air"]
-        pages = [lines[at:at + height] for at in range(0, len(lines), height)]
-        for at, page in enumerate(pages, 1):
-            expected += [f"[bulletin {number}, page {at} of {len(pages)}]"] + page
-    done = subprocess.run(
-        [*command, places, str(width), str(height), *setting],
-        input="\n".join(feed), capture_output=True, encoding="utf-8",
-    )
-    assert done.stdout.splitlines() == expected, done.stdout
-    assert done.stderr.splitlines() == [f"caption: {error}" for error in errors], done.stderr
-    assert done.returncode == status, done.returncode
-
-
-def saved(places):
-    with open(f"{folder}/short.txt", "w", encoding="utf-8") as file:
-        file.write(places.replace(", ", "\n"))
-    return file.name
+def listed(places):
+    return places.split(", ")
 
 
 def reports(towns, intensity):
     return ", ".join(f"report {town} {town} {intensity}" for town in towns)
 
 
-check((f"{REPORTS}, lowest 5+", TOP + ["震度６弱　中能登", "震度５強　羽咋　宝達志水", "震度５強　富山県西部"]))
+check_demo(("lowest 5+", TOP + ["震度６弱　中能登", "震度５強　羽咋　宝達志水", "震度５強　富山県西部"]))
 
 # More towns fit within a page limit.
-check((f"{REPORTS}, pages 2", TOP + ["震度６弱　中能登", "ほか20市区町村　震度５強以下"]))
-check(
-    (f"{REPORTS}, pages 2", [
+check_demo(("pages 2", TOP + ["震度６弱　中能登", "ほか20市区町村　震度５強以下"]))
+check_demo(
+    ("pages 2", [
         "震度７　　志賀町", "震度６強　七尾市　輪島市　珠洲市", "震度６強　穴水町", "ほか21市区町村　震度６弱以下",
     ]),
-    setting=(),
+    short=False,
 )
 
 # A name is the same with a mark, and under 取り消し.
-check(
-    (f"{REPORTS}, lowest 6-", TOP + ["震度６弱　中能登"]),
+check_demo(
+    ("lowest 6-", TOP + ["震度６弱　中能登"]),
     ("correct 3 7, correct 2 6-, withdraw 6, report 27 16205 6-",
      ["震度７　　↑輪島　志賀", "震度６強　珠洲　穴水", "震度６弱　↓七尾　＋氷見", "取り消し　中能登"]),
 )
@@ -60,14 +38,14 @@ check(
 ASAHI = ("report 1 16343 4", ["震度４　　富山県朝日"])
 check(ASAHI, ("report 2 6323 3", ["震度４　　富山県朝日", "震度３　　＋山形県朝日"]), width=22)
 check(
-    ASAHI, ("report 2 6323 3", []), width=21, status=1,
-    errors=["warning: some towns need 22 cells", "the screen is too narrow for the name of town 6323"],
+    ASAHI, ("report 2 6323 3", None), width=21, status=1,
+    messages=["warning: some towns need 22 cells", "the screen is too narrow for the name of town 6323"],
 )
 
 # Only 市, 町 or 村 is left off, and only if four cells remain.
 check(
     (reports([11, 12, 21, 22, 23, 31], 4), ["震度４　　津市　四日市　大町　白馬　栄村", "　　　　　千代田区"]),
-    width=40, height=4, places=saved(
+    width=40, height=4, places=listed(
         "1 - 三重県, 11 1 津市, 12 1 四日市市, 13 1 菰野町, "
         "2 - 長野県, 21 2 大町市, 22 2 白馬村, 23 2 栄村, 24 2 松本市, "
         "3 - 東京都, 31 3 千代田区, 32 3 八王子市"
@@ -78,14 +56,14 @@ check(
 check(
     (reports([11, 12, 13, 2], 3), ["震度３　　相模原市　厚木"]),
     width=40, height=4,
-    places=saved("1 - 相模原市, 11 1 相模原市緑区, 12 1 相模原市中央区, 13 1 相模原市南区, 2 - 厚木市"),
+    places=listed("1 - 相模原市, 11 1 相模原市緑区, 12 1 相模原市中央区, 13 1 相模原市南区, 2 - 厚木市"),
 )
 
 # 釧路 could be either town, even while just one has reported.
 check(
     (reports([11, 13], 4), ["震度４　　釧路市　根室"]),
     (reports([12], 3), ["震度４　　釧路市　根室", "震度３　　＋釧路町"]),
-    places=saved("1 - 北海道, 11 1 釧路市, 12 1 釧路町, 13 1 根室市"),
+    places=listed("1 - 北海道, 11 1 釧路市, 12 1 釧路町, 13 1 根室市"),
 )
 
 # The regions 石川県能登 and 石川県加賀 mustn't read as towns.
@@ -95,13 +73,13 @@ check((reports([17204, 17463, 17206], 4), ["震度４　　輪島　能登町　
 check(
     ("report 1 11 6+, report 2 12 4, report 3 22 1", ["震度６強　横浜町", "震度４　　むつ", "震度１　　横浜市中区"]),
     width=40, height=4,
-    places=saved("1 - 青森県, 11 1 横浜町, 12 1 むつ市, 2 - 神奈川県, 21 2 横浜市西区, 22 2 横浜市中区"),
+    places=listed("1 - 青森県, 11 1 横浜町, 12 1 むつ市, 2 - 神奈川県, 21 2 横浜市西区, 22 2 横浜市中区"),
 )
 
 # A town mustn't read as a prefecture, even its own, or as a ward.
 check(
     (reports([11, 22, 31, 32, 51], 4), ["震度４　　石川町　小松　長野市　中野市　小松島"]),
-    width=60, height=4, places=saved(
+    width=60, height=4, places=listed(
         "1 - 福島県, 11 1 石川町, 12 1 郡山市, 2 - 石川県, 21 2 金沢市, 22 2 小松市, "
         "3 - 長野県, 31 3 長野市, 32 3 中野市, 33 3 松本市, 4 - 東京都, 41 4 中野区, 42 4 大田区, "
         "5 - 徳島県, 51 5 小松島市, 52 5 鳴門市"
@@ -110,5 +88,5 @@ check(
 
 # A meaning that the list lacks isn't known, so the caller lists a place that never reports.
 AOMORI = "1 - 青森県, 11 1 東北町, 12 1 むつ市"
-check(("report 1 11 6+", ["震度６強　東北"]), width=40, height=4, places=saved(AOMORI))
-check(("report 1 11 6+", ["震度６強　東北町"]), width=40, height=4, places=saved(f"{AOMORI}, 2 - 東北"))
+check(("report 1 11 6+", ["震度６強　東北"]), width=40, height=4, places=listed(AOMORI))
+check(("report 1 11 6+", ["震度６強　東北町"]), width=40, height=4, places=listed(f"{AOMORI}, 2 - 東北"))
