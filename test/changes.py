@@ -20,3 +20,25 @@ check(
     ("correct 9 4", ["震度４　　＊富山県西部"]),
     reports=WEST,
 )
+
+# A town with two stations falls to the weaker, is withdrawn with both, and comes back as new.
+check(
+    ("report 1 17204 7, report 2 17204 5+", ["震度７　　輪島市"]),
+    ("withdraw 1", ["震度５強　↓輪島市"]),
+    ("withdraw 2", ["取り消し　輪島市"]),
+    ("correct 1 6-", ["震度６弱　＋輪島市"]),
+)
+
+# One fall brings out a region's other marks. Here 高岡市 falls, 氷見市 rises and 射水市 is new.
+UNEVEN = ["report 1 16202 7", "report 2 16205 3", "report 3 16208 4", "report 4 16209 4", "report 5 16210 4"]
+EVEN_OUT = "correct 1 4, correct 2 4, report 6 16211 4"
+check(
+    ("", ["震度７　　高岡", "震度４　　砺波　小矢部　南砺", "震度３　　氷見"]),
+    (EVEN_OUT, ["震度４　　↓高岡　↑氷見　砺波　小矢部", "　　　　　南砺　＋射水"]),
+    reports=UNEVEN, short=True,
+)
+check(
+    ("correct 1 4", ["震度４　　高岡　砺波　小矢部　南砺", "震度３　　氷見"]),
+    (EVEN_OUT, ["震度４　　＊富山県西部"]),
+    reports=UNEVEN, short=True,
+)

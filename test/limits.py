@@ -119,3 +119,21 @@ check(
     ("", ["震度７　　志賀町", "震度６強　七尾市　輪島市　珠洲市", "ほか21市区町村　震度６弱以下"]),
     height=3,
 )
+
+# A false alarm is taken back heaviest first.
+check(
+    ("lowest 6-", NARROW_TOP + ["震度６強　穴水町", "震度６弱　中能登町"]),
+    ("pages 1, " + ", ".join(f"withdraw {report}" for report in range(1, 27)),
+     ["取り消し　七尾市　輪島市　志賀町", "ほか3市区町村　取り消し"]),
+    ("", ["取り消し　珠洲市　中能登町", "　　　　　穴水町"]),
+    ("", []),
+    width=32,
+)
+
+# A withdrawal that's undone while it waits for room leaves no mark.
+STRONGEST = TOP + ["震度６弱　中能登町"]
+check(
+    ("lowest 6-", STRONGEST),
+    ("pages 1, withdraw 6", ["震度７　　志賀町", "ほか4市区町村　震度６強以下"]),
+    ("correct 6 6-, pages -", STRONGEST),
+)

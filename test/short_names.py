@@ -90,3 +90,14 @@ check(
 AOMORI = "1 - 青森県, 11 1 東北町, 12 1 むつ市"
 check(("report 1 11 6+", ["震度６強　東北"]), width=40, height=4, places=listed(AOMORI))
 check(("report 1 11 6+", ["震度６強　東北町"]), width=40, height=4, places=listed(f"{AOMORI}, 2 - 東北"))
+
+# Such a place counts as a town, so inside a region it keeps that region's name off the screen.
+BOTH = reports([11, 12], 4)
+check((BOTH, ["震度４　　青森県"]), width=40, height=4, places=listed(f"{AOMORI}, 2 - 東北"))
+check((BOTH, ["震度４　　東北町　むつ"]), width=40, height=4, places=listed(f"{AOMORI}, 2 1 東北"))
+
+# Short names, both limits and a fall come together.
+check_demo(
+    ("lowest 5-, pages 2", TOP + ["震度６弱　中能登", "ほか17市区町村　震度５強以下"]),
+    ("correct 1 2", [TOP[1], "震度６弱　中能登", "震度２　　↓志賀", "ほか17市区町村　震度５強以下"]),
+)
