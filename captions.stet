@@ -11,7 +11,7 @@ import ./src/layout { Screen }
 import ./src/limits as limiting { Limits }
 import ./src/problem { PlaceProblem, Problem }
 import ./src/reports as reporting { Correction, Intensity, Report }
-import ./src/shorten
+import ./src/page_limit
 import ./src/width { cells_of }
 
 // The strength that a town was last shown with, or 0 if it never was, or has been withdrawn since.
@@ -82,7 +82,7 @@ spec fn shows_each_fall(entry: Entry, previous: Bulletin?) -> Bool {
 }
 
 // Whether a town's name and the mark for a change don't fit on a line of their own.
-spec fn is_too_long(town: Int, change: Change, atlas: Atlas, screen: Screen) -> Bool {
+spec fn is_too_wide(town: Int, change: Change, atlas: Atlas, screen: Screen) -> Bool {
   any area in atlas.areas {
     area.code == town
       and area.towns == [town]
@@ -144,7 +144,7 @@ export fn compose(
       :too_narrow(town) => any intensity: Intensity? {
         reporting.reported(town, intensity, reports, corrections)
           and is_due_at(town, intensity, previous, limits)
-          and is_too_long(town, change_since(previous, town, intensity), atlas, screen)
+          and is_too_wide(town, change_since(previous, town, intensity), atlas, screen)
       }
       :limit_too_low => not limits.allow_two_lines(screen)
       :too_narrow_for_limit(_) => not limits.suit_width(screen, atlas.towns.size)
@@ -281,7 +281,7 @@ export fn compose(
     if layout.width_alone(entry.text) > screen.width {
       reporting.reported(entry.place, entry.intensity, reports, corrections)
         and is_due_at(entry.place, entry.intensity, previous, limits)
-        and is_too_long(
+        and is_too_wide(
           entry.place,
           change_since(previous, entry.place, entry.intensity),
           atlas,
@@ -294,12 +294,12 @@ export fn compose(
     layout.width_alone(entry.text) <= max(screen.width, safe_width(atlas))
   }
 
-  var made = shorten.lay_out(entries, atlas.towns, history, screen, limits.pages)
+  var made = page_limit.lay_out(entries, atlas.towns, history, screen, limits.pages)
 
   // The history ranks the towns just as the reports and the previous bulletin do.
   prove every entry in made.entries() {
     every town: Int {
-      if shorten.ranks_with(entry, town, history) {
+      if page_limit.ranks_with(entry, town, history) {
         may_go_ahead(entry, town, history.now.get(town), previous)
       }
     }
@@ -316,7 +316,7 @@ export fn compose(
   }
 
   // The closing line was counted from the history, and the reports give the same towns.
-  spec left_out = shorten.towns_left_out(made.entries(), atlas.towns, history)
+  spec left_out = page_limit.towns_left_out(made.entries(), atlas.towns, history)
   proof filter_same(
     atlas.towns.keys(),
     town => history.is_due(town) and times_shown(made.entries(), town) == 0,
@@ -335,7 +335,7 @@ export fn compose(
 }
 
 proof fn priority_is_by_weight(entry: Entry, town: Int, history: History, previous: Bulletin?) {
-  require shorten.ranks_with(entry, town, history)
+  require page_limit.ranks_with(entry, town, history)
   require every shown in entry.towns { history.now.get(shown) == entry.intensity }
   require every code: Int {
     strength(history.before.get(code))

@@ -4,7 +4,7 @@
 import ./captions
 import ./src/atlas as atlases { Atlas }
 import ./src/bulletin as bulletins { Bulletin, strength, times_shown }
-import ./src/endings
+import ./src/short_names
 import ./src/hierarchy { Place, is_town, is_within }
 import ./src/layout { Screen }
 import ./src/limits as limiting { Limits }
@@ -84,7 +84,7 @@ pub proof fn short_names_are_true_to_the_places(
           and any whole: Text {
             atlases.is_label_of(whole, entry.place, places)
               and (label == whole
-                or (is_town(entry.place, places) and endings.is_stem_of(label, whole)))
+                or (is_town(entry.place, places) and short_names.is_stem_of(label, whole)))
           }
       }
     }

@@ -2,7 +2,7 @@
 
 part proofs/atlas
 
-import ./endings
+import ./short_names
 import ./hierarchy { Node, Place }
 import ./names { Glossary }
 import ./problem { PlaceProblem }
@@ -166,21 +166,21 @@ export fn Atlas.new(places: [Place]) -> Atlas fails PlaceProblem {
 // Whether a viewer could take a label for this place, with its ending left off.
 pub spec fn could_be_short_for(label: Str, place: Place, places: [Place]) -> Bool {
   any text: Text {
-    endings.is_stem_of(label, text) and could_mean(text, place, places)
+    short_names.is_stem_of(label, text) and could_mean(text, place, places)
   }
 }
 
 // Whether a place is a town whose name has an ending, and at least four cells before it.
 pub spec fn is_long_town(code: Int, places: [Place]) -> Bool {
   hierarchy.is_town(code, places)
-    and any place in places { place.code == code and endings.is_long(place.name) }
+    and any place in places { place.code == code and short_names.is_long(place.name) }
 }
 
 // Whether a label and then 都, 道, 府, 県, 市, 区, 町 or 村 read as the whole or the start of this
 // place's name, after any of its regions. If they end inside a region's name, that region counts.
 pub spec fn could_start(label: Str, place: Place, places: [Place]) -> Bool {
   any root: Text {
-    endings.is_root_of(root, place.name) and any outer_names: List<Text> {
+    short_names.is_root_of(root, place.name) and any outer_names: List<Text> {
       hierarchy.are_outer_names(outer_names, place.code, places)
         and names.reads_as(label, root, outer_names)
     }
@@ -226,7 +226,7 @@ export fn Atlas.with_short_names(places: [Place]) -> Atlas fails PlaceProblem {
       label = result.areas[at].label
       label == area.label
         or (is_long_town(area.code, places)
-          and endings.is_stem_of(label, area.label)
+          and short_names.is_stem_of(label, area.label)
           and is_clear_stem(label, area.towns, places))
     }
   }
@@ -235,7 +235,7 @@ export fn Atlas.with_short_names(places: [Place]) -> Atlas fails PlaceProblem {
   claim if succeeds and Atlas.new(places) returns whole {
     every at, area in whole.areas {
       may_be_short = is_long_town(area.code, places) and any stem: Text {
-        endings.is_stem_of(stem, area.label) and is_clear_stem(stem, area.towns, places)
+        short_names.is_stem_of(stem, area.label) and is_clear_stem(stem, area.towns, places)
       }
 
       if may_be_short {
@@ -256,7 +256,7 @@ export fn Atlas.with_short_names(places: [Place]) -> Atlas fails PlaceProblem {
 
   // The glossary says just what the caller's list does.
   prove every area in whole.areas {
-    endings.is_long_town(area.code, glossary) == is_long_town(area.code, places)
+    short_names.is_long_town(area.code, glossary) == is_long_town(area.code, places)
   } by {
     long_towns_agree(area.code, glossary, places)
   }
@@ -264,7 +264,8 @@ export fn Atlas.with_short_names(places: [Place]) -> Atlas fails PlaceProblem {
   prove every area in whole.areas {
     every stem: Text {
       if is_long_town(area.code, places) {
-        endings.is_clear(stem, area.towns, glossary) == is_clear_stem(stem, area.towns, places)
+        short_names.is_clear_stem(stem, area.towns, glossary)
+          == is_clear_stem(stem, area.towns, places)
       }
     }
   } by {
@@ -274,7 +275,7 @@ export fn Atlas.with_short_names(places: [Place]) -> Atlas fails PlaceProblem {
   prove every area in whole.areas {
     every town: Int {
       if is_long_town(town, places) {
-        endings.could_be_short_for(area.label, area.towns, town, glossary)
+        short_names.could_be_taken_for(area, town, glossary)
           == could_be_taken_for(area, town, places)
       }
     }
@@ -282,7 +283,7 @@ export fn Atlas.with_short_names(places: [Place]) -> Atlas fails PlaceProblem {
     if is_long_town(town, places) { mistakes_agree(area, town, glossary, places) }
   }
 
-  Atlas { areas: endings.leave_off(whole.areas, glossary), towns: whole.towns }
+  Atlas { areas: short_names.leave_off(whole.areas, glossary), towns: whole.towns }
 }
 
 // The glossary judges a label by the nodes, and they say just what the caller's list does.

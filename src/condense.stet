@@ -94,8 +94,8 @@ fn entries_at(
   }
 
   claim every town: Int {
-    is_due = atlas.towns.has(town) and history.is_listed_at(town, intensity)
-    times_shown(result, town) == if is_due { 1 } else { 0 }
+    belongs = atlas.towns.has(town) and history.is_listed_at(town, intensity)
+    times_shown(result, town) == if belongs { 1 } else { 0 }
   }
 
   var chosen = List<Entry>(), shown = Set<Int>()

@@ -48,7 +48,7 @@ claim every one: Intensity? {
 }
 
 // What a closing line says of the towns that it counts.
-table ending(strongest: Intensity?) -> Str {
+table closing_phrase(strongest: Intensity?) -> Str {
   none              => "取り消し"
   some(:one)        => "震度１以下"
   some(:two)        => "震度２以下"
@@ -62,7 +62,7 @@ table ending(strongest: Intensity?) -> Str {
 }
 
 claim every one: Intensity? {
-  every other: Intensity? { one == other or ending(one) != ending(other) }
+  every other: Intensity? { one == other or closing_phrase(one) != closing_phrase(other) }
 }
 
 // The width of a line that has just this name, after a heading and a space.
@@ -106,7 +106,11 @@ pub spec fn is_written_out(line: Line, margin: [u8]) -> Bool {
 }
 
 spec fn closing_words(count: Int, strongest: Intensity?) -> [u8] {
-  "ほか".bytes + signed_decimal(count) + "市区町村".bytes + gap.bytes + ending(strongest).bytes
+  "ほか".bytes
+    + signed_decimal(count)
+    + "市区町村".bytes
+    + gap.bytes
+    + closing_phrase(strongest).bytes
 }
 
 // Fills each line and each page as far as it can, keeping the entries in their order.
@@ -271,16 +275,16 @@ fn closing_text(count: Size, strongest: Intensity?) -> Text {
   proof width.cells_add_up(text, "市区町村\u{3000}")
   text.add("市区町村\u{3000}")
   prove cells_of(text) == 14 + decimal(count).size
-  proof ending_is_short(strongest)
-  proof width.cells_add_up(text, ending(strongest))
-  text.add(ending(strongest))
+  proof closing_phrase_fits(strongest)
+  proof width.cells_add_up(text, closing_phrase(strongest))
+  text.add(closing_phrase(strongest))
   text
 }
 
-proof fn ending_is_short(strongest: Intensity?) {
-  claim cells_of(ending(strongest)) <= 12
+proof fn closing_phrase_fits(strongest: Intensity?) {
+  claim cells_of(closing_phrase(strongest)) <= 12
 
   if strongest is some(known) {
-    prove cells_of(ending(known)) <= 12 by { cases known }
+    prove cells_of(closing_phrase(known)) <= 12 by { cases known }
   }
 }

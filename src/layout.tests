@@ -72,7 +72,7 @@ expect closed([], 5, none, 2)[0][0].text == "ほか5市区町村\u{3000}取り�
 
 test "a closing line words an intensity as its heading does" {
   intensity = each(Intensity.all)
-  expect ending(intensity) == heading(intensity).trim_suffix(gap) + "以下"
+  expect closing_phrase(intensity) == heading(intensity).trim_suffix(gap) + "以下"
 }
 
 test "the longest closing line is as wide as the layout counts it" {

@@ -1,4 +1,4 @@
-// The caller's ways to keep a bulletin short.
+// The caller's ways to limit what a bulletin shows.
 
 import ./layout { Screen }
 import ./problem { Problem }

@@ -110,13 +110,13 @@ fn could_mean(text: Str, node: Node) -> Bool {
 // Finds the places that a text could mean, without trying them all. Any way of writing a place is
 // its name alone, or ends in one of its regions and its name.
 pub type Glossary { pub readonly nodes: [Node], by_name: Index, by_region_and_name: Index }
-  claim is_within(@by_name, @nodes) and is_within(@by_region_and_name, @nodes)
+  claim points_into(@by_name, @nodes) and points_into(@by_region_and_name, @nodes)
   claim every at, node in @nodes { is_indexed(at, node, @by_name, @by_region_and_name) }
 
 // The positions in `nodes` for each key.
 type Index = Map<List<u8>, List<Size>>
 
-spec fn is_within(index: Index, nodes: [Node]) -> Bool {
+spec fn points_into(index: Index, nodes: [Node]) -> Bool {
   every _, listed in index {
     every at in listed { at < nodes.size }
   }
@@ -215,7 +215,7 @@ proof fn is_found(text: Str, at: Int, node: Node, by_name: Index, by_region_and_
 }
 
 fn Glossary.has_rival(self, index: Index, key: [u8], text: Str, towns: [Int]) -> Bool {
-  proved require is_within(index, @nodes)
+  proved require points_into(index, @nodes)
 
   listed = index.get(key) else return false
   listed.any(at => @nodes[at].towns != towns and could_mean(text, @nodes[at]))
@@ -261,7 +261,7 @@ pub fn Glossary.rivals(self, text: Str, towns: [Int]) -> List<Int> {
 }
 
 fn Glossary.rivals_in(self, index: Index, key: [u8], text: Str, towns: [Int]) -> List<Int> {
-  proved require is_within(index, @nodes)
+  proved require points_into(index, @nodes)
   claim every code in result { @is_rival(code, text, towns) }
   claim every at, node in @nodes {
     if lists(index, key, at)

@@ -79,7 +79,7 @@ fn Quake.add_endings(edit self, edit rng: random.Rng) {
 // city.
 fn Quake.add_namesakes(edit self, edit rng: random.Rng) {
   for _ in 0..rng.below(4) {
-    forms = @short_addresses(@places[rng.below(@places.size)].code)
+    forms = @spellings_of(@places[rng.below(@places.size)].code)
     start = without_last(forms[rng.below(forms.size)])
     kind = ["都", "\u{fa26}", "道", "府", "県", "市", "区", "町", "村", "郡", "島"][rng.below(11)]
     rest = ["", "\u{e0100}", "市", "中区"][rng.below(4)]
@@ -318,7 +318,7 @@ fn Quake.forms_of(self, code: Int) -> List<Text> {
 }
 
 // A place's name after each choice of its regions, since people leave any of them out.
-fn Quake.short_addresses(self, code: Int) -> List<Text> {
+fn Quake.spellings_of(self, code: Int) -> List<Text> {
   var addresses: List<Text> = [@place(code).name]
   for region in @regions_around(code) {
     addresses.append(addresses.map(inner => @place(region).name + inner))
@@ -331,7 +331,7 @@ fn Quake.short_addresses(self, code: Int) -> List<Text> {
 fn Quake.meanings_of(self, label: Str) -> List<Place> {
   wanted = reading(label)
   namesakes = @places.filter(place => wanted.ends_with(reading(place.name)))
-  namesakes.filter(place => @short_addresses(place.code).any(form => reading(form) == wanted))
+  namesakes.filter(place => @spellings_of(place.code).any(form => reading(form) == wanted))
 }
 
 fn without_last(text: Str) -> Text {
@@ -347,7 +347,7 @@ fn Quake.shown_name(self, code: Int) -> Text {
 // Returns the short towns that a viewer could take a label for.
 fn Quake.short_meanings_of(self, label: Str) -> List<Place> {
   @short_towns.map(town => @place(town)).filter(town => {
-    @short_addresses(town.code).any(form => reading(without_last(form)) == reading(label))
+    @spellings_of(town.code).any(form => reading(without_last(form)) == reading(label))
   })
 }
 
@@ -360,7 +360,13 @@ fn expect_one_meaning(label: Str, code: Int, quake: Quake) {
 
 // With no shared names, a due region is passed over only if it's too wide, has just one child or
 // is partly overstated.
-fn expect_shortest(entries: [Entry], quake: Quake, viewer: Viewer, due: [Int], screen: Screen) {
+fn expect_largest_regions(
+  entries: [Entry],
+  quake: Quake,
+  viewer: Viewer,
+  due: [Int],
+  screen: Screen,
+) {
   for entry in entries {
     expect entry.text == quake.change_since(viewer, entry.place).1 + quake.shown_name(entry.place)
     if entry.intensity is none { continue }
@@ -400,7 +406,7 @@ fn Quake.label_of(self, code: Int) -> Text? {
 fn Quake.starts_another_name(self, label: Str, town: Int) -> Bool {
   starts = "都道府県市区町村".char_list().map(kind => reading("{label}{kind}"))
   @places.any(place => {
-    forms = @short_addresses(place.code).map(form => reading(form))
+    forms = @spellings_of(place.code).map(form => reading(form))
     forms.any(form => starts.any(start => form.starts_with(start)))
       and @towns_in(place.code) != [town]
   })
@@ -678,7 +684,7 @@ fn check_series(seed: u32, may_share_names: Bool, next_limits: fn(edit random.Rn
     bulletin = checked_bulletin(atlas, quake, screen, viewer, limits) else continue
     if not may_share_names {
       due = quake.due_towns(viewer, limits.lowest)
-      expect_shortest(all_entries(bulletin), quake, viewer, due, screen)
+      expect_largest_regions(all_entries(bulletin), quake, viewer, due, screen)
     }
 
     viewer.seen.push(bulletin)

@@ -17,7 +17,7 @@ spec fn is_glossary_of(glossary: Glossary, places: [Place]) -> Bool {
 
 proof fn long_towns_agree(code: Int, glossary: Glossary, places: [Place]) {
   require is_glossary_of(glossary, places)
-  claim endings.is_long_town(code, glossary) == is_long_town(code, places)
+  claim short_names.is_long_town(code, glossary) == is_long_town(code, places)
 }
 
 proof fn meanings_agree(glossary: Glossary, places: [Place]) {
@@ -65,7 +65,7 @@ proof fn only_town(towns: [Int], town: Int) {
 
 proof fn starts_agree(stem: Str, town: Int, glossary: Glossary, places: [Place]) {
   require is_glossary_of(glossary, places)
-  claim endings.starts_another_name(stem, [town], glossary.nodes) == any place in places {
+  claim short_names.starts_another_name(stem, [town], glossary.nodes) == any place in places {
     could_start(stem, place, places) and not hierarchy.are_towns_of([town], place.code, places)
   }
 
@@ -81,7 +81,7 @@ proof fn starts_agree(stem: Str, town: Int, glossary: Glossary, places: [Place])
 
 proof fn clear_stems_agree(stem: Str, town: Int, glossary: Glossary, places: [Place]) {
   require is_glossary_of(glossary, places)
-  claim endings.is_clear(stem, [town], glossary) == is_clear_stem(stem, [town], places)
+  claim short_names.is_clear_stem(stem, [town], glossary) == is_clear_stem(stem, [town], places)
 
   misleading_agrees(stem, town, glossary, places)
   starts_agree(stem, town, glossary, places)
@@ -94,7 +94,7 @@ proof fn clear_stems_agree(stem: Str, town: Int, glossary: Glossary, places: [Pl
 
 proof fn mistakes_agree(area: Area, town: Int, glossary: Glossary, places: [Place]) {
   require is_glossary_of(glossary, places), hierarchy.is_town(town, places)
-  claim endings.could_be_short_for(area.label, area.towns, town, glossary)
+  claim short_names.could_be_taken_for(area, town, glossary)
     == could_be_taken_for(area, town, places)
 
   meanings_agree(glossary, places)

@@ -129,9 +129,9 @@ spec fn has_towns_so_far(node: Node, visited: [Place], places: [Place]) -> Bool 
 
   (if is_town(node.code, places) { node.child_count == 0 and node.towns == [node.code] })
     and every town: Int {
-      is_due =
+      belongs =
         has_code(visited, town) and is_town(town, places) and is_within(town, node.code, places)
-      node.towns.count_of(town) == if is_due { 1 } else { 0 }
+      node.towns.count_of(town) == if belongs { 1 } else { 0 }
     }
 }
 

@@ -1,6 +1,6 @@
 // Cuts a bulletin down to its page limit.
 
-part proofs/shorten
+part proofs/page_limit
 
 import ./bulletin { Bulletin, Entry, is_strongest_first, strength, times_shown }
 import ./changes { History }
@@ -44,7 +44,12 @@ pub spec fn towns_left_out(chosen: [Entry], towns: Set<Int>, history: History) -
   towns.keys().filter(town => history.is_due(town) and times_shown(chosen, town) == 0)
 }
 
-pub spec fn is_summary(count: Int, strongest: Intensity?, towns: [Int], history: History) -> Bool {
+pub spec fn are_closing_figures(
+  count: Int,
+  strongest: Intensity?,
+  towns: [Int],
+  history: History,
+) -> Bool {
   with_report = towns.count(town => history.now.has(town))
   count == (if with_report > 0 { with_report } else { towns.size })
     and (any town in towns { history.now.get(town) == strongest })
@@ -92,7 +97,7 @@ pub fn lay_out(
   claim if succeeds and result.closing_line() is none { result.entries() == entries }
   claim if succeeds and result.closing_line() is some(line) {
     line.left_out is some(count)
-      and is_summary(
+      and are_closing_figures(
         count,
         line.intensity,
         towns_left_out(result.entries(), towns, history),
@@ -100,30 +105,30 @@ pub fn lay_out(
       )
   }
 
-  whole = layout.lay_out(entries, screen)
-  limit = page_limit else return whole
-  if whole.pages.size <= limit { return whole }
+  unlimited = layout.lay_out(entries, screen)
+  limit = page_limit else return unlimited
+  if unlimited.pages.size <= limit { return unlimited }
 
-  var short = fill(entries, history, screen, limit)
-  shown = short.towns_shown()
+  var limited = fill(entries, history, screen, limit)
+  shown = limited.towns_shown()
   left_out = towns.keys().filter(town => history.is_due(town) and not shown.has(town))
-  prove left_out == towns_left_out(short.entries(), towns, history) by {
+  prove left_out == towns_left_out(limited.entries(), towns, history) by {
     filter_same(
       towns.keys(),
       town => history.is_due(town) and not shown.has(town),
-      town => history.is_due(town) and times_shown(short.entries(), town) == 0,
+      town => history.is_due(town) and times_shown(limited.entries(), town) == 0,
     )
   }
 
   // Some town was left out, so the closing line never counts none.
   prove every town: Int {
-    if times_shown(short.entries(), town) < times_shown(entries, town) { left_out.has(town) }
+    if times_shown(limited.entries(), town) < times_shown(entries, town) { left_out.has(town) }
   }
 
-  (count, strongest) = sum_up(left_out, history)
+  (count, strongest) = closing_figures(left_out, history)
   proof more_has_no_fewer_digits(count, towns.size)
-  layout.close(edit short, count, strongest, screen)
-  short
+  layout.close(edit limited, count, strongest, screen)
+  limited
 }
 
 proof fn more_has_no_fewer_digits(less: Int, more: Int) {
@@ -213,9 +218,9 @@ fn without(entries: [Entry], waiting: [Entry]) -> List<Entry> {
 }
 
 // Returns a closing line's count and intensity. It counts withdrawn towns only if it has no others.
-fn sum_up(left_out: [Int], history: History) -> (Size, Intensity?) {
+fn closing_figures(left_out: [Int], history: History) -> (Size, Intensity?) {
   proved require left_out.size >= 1
-  claim is_summary(result.0, result.1, left_out, history)
+  claim are_closing_figures(result.0, result.1, left_out, history)
 
   var count: Size = 0, strongest = Intensity.one
   for town in left_out {

@@ -1,6 +1,6 @@
 // Why the names at the front of the queue rank with every town that's left out.
 
-part of shorten
+part of page_limit
 
 proof fn front_is_heaviest(
   chosen: [Entry],

@@ -45,12 +45,12 @@ pub spec fn is_root_of(root: [u8], name: Str) -> Bool {
   }
 }
 
-// Whether a label, with some ending after it, could mean this place, which has other towns.
-pub spec fn could_be_short_for(label: Str, towns: [Int], code: Int, glossary: Glossary) -> Bool {
+// Whether an area's label, with some ending after it, could mean this place, which has other towns.
+pub spec fn could_be_taken_for(area: Area, code: Int, glossary: Glossary) -> Bool {
   opaque
 
   any text: Text {
-    is_stem_of(label, text) and glossary.is_rival(code, text, towns)
+    is_stem_of(area.label, text) and glossary.is_rival(code, text, area.towns)
   }
 }
 
@@ -66,7 +66,7 @@ pub spec fn starts_another_name(stem: Str, towns: [Int], nodes: [Node]) -> Bool 
 }
 
 // Whether a stem couldn't mean other towns than these, with an ending or without, or as a root.
-pub spec fn is_clear(stem: Str, towns: [Int], glossary: Glossary) -> Bool {
+pub spec fn is_clear_stem(stem: Str, towns: [Int], glossary: Glossary) -> Bool {
   opaque
 
   not glossary.is_misleading(stem, towns)
@@ -78,7 +78,7 @@ pub spec fn is_clear(stem: Str, towns: [Int], glossary: Glossary) -> Bool {
 
 pub spec fn may_be_short(area: Area, glossary: Glossary) -> Bool {
   is_long_town(area.code, glossary) and any stem: Text {
-    is_stem_of(stem, area.label) and is_clear(stem, area.towns, glossary)
+    is_stem_of(stem, area.label) and is_clear_stem(stem, area.towns, glossary)
   }
 }
 
@@ -94,15 +94,14 @@ pub fn leave_off(areas: [Area], glossary: Glossary) -> List<Area> {
     result[at].label == area.label
       or (is_long_town(area.code, glossary)
         and is_stem_of(result[at].label, area.label)
-        and is_clear(result[at].label, area.towns, glossary))
+        and is_clear_stem(result[at].label, area.towns, glossary))
   }
 
   // A town that may be short is so, unless a whole label could be taken for it.
   claim every at, area in areas {
     if may_be_short(area, glossary) {
       (result[at].label == area.label) == any other_at, other in areas {
-        result[other_at].label == other.label
-          and could_be_short_for(other.label, other.towns, area.code, glossary)
+        result[other_at].label == other.label and could_be_taken_for(other, area.code, glossary)
       }
     }
   }
@@ -139,8 +138,7 @@ pub fn leave_off(areas: [Area], glossary: Glossary) -> List<Area> {
   prove every area in areas {
     if allowed.has(area.code) and not short.has(area.code) {
       any other in areas {
-        not short.has(other.code)
-          and could_be_short_for(other.label, other.towns, area.code, glossary)
+        not short.has(other.code) and could_be_taken_for(other, area.code, glossary)
       }
     }
   }
@@ -198,9 +196,7 @@ spec fn is_whole(area: Area, whole: [Area], before: Map<Int, Area>, after: Map<I
 }
 
 spec fn is_apart(area: Area, short: Map<Int, Area>, glossary: Glossary) -> Bool {
-  every town, _ in short {
-    not could_be_short_for(area.label, area.towns, town, glossary)
-  }
+  every town, _ in short { not could_be_taken_for(area, town, glossary) }
 }
 
 spec fn is_mistakable(
@@ -211,16 +207,13 @@ spec fn is_mistakable(
   glossary: Glossary,
 ) -> Bool {
   any area: Area {
-    is_whole(area, whole, before, after)
-      and could_be_short_for(area.label, area.towns, town, glossary)
+    is_whole(area, whole, before, after) and could_be_taken_for(area, town, glossary)
   }
 }
 
 // Returns the other places that an area's label could mean, if it had lost an ending.
 fn short_meanings(area: Area, glossary: Glossary) -> List<Int> {
-  claim every code: Int {
-    result.has(code) == could_be_short_for(area.label, area.towns, code, glossary)
-  }
+  claim every code: Int { result.has(code) == could_be_taken_for(area, code, glossary) }
 
   texts = with_each_ending(area.label)
   var codes = List<Int>()
@@ -346,7 +339,7 @@ fn roots_of(name: Str) -> List<Text> {
 fn has_clear_stem(area: Area, glossary: Glossary, roots: Glossary) -> Bool {
   proved require are_roots_of(roots.nodes, glossary.nodes)
   claim result == any stem: Text {
-    is_stem_of(stem, area.label) and is_clear(stem, area.towns, glossary)
+    is_stem_of(stem, area.label) and is_clear_stem(stem, area.towns, glossary)
   }
 
   stem = stem_of(area.label) else return false
