@@ -163,16 +163,6 @@ export fn compose(
     }
   }
 
-  // No town that reported the lowest intensity or more is left out, unless a closing line says so.
-  claim if succeeds and result.closing_line() is none {
-    every report in reports {
-      if reporting.corrected(report, corrections) is some(said)
-          and strength(said) >= strength(limits.lowest) {
-        condense.shows(result.entries(), report.town)
-      }
-    }
-  }
-
   // Only a due town is shown, and only once.
   claim if succeeds {
     every town: Int {

@@ -15,12 +15,16 @@ pub spec fn is_from_atlas(entry: Entry, atlas: Atlas) -> Bool {
   }
 }
 
+// Whether an entry has its towns' intensity and change, and is a single town if it's withdrawn.
 pub spec fn is_accurate(entry: Entry, history: History) -> Bool {
   (every town in entry.towns { history.now.get(town) == entry.intensity })
     and (entry.intensity is not none or entry.towns == [entry.place])
     and changes.sums_up(entry.change, history.changes_of(entry.towns))
-    and (entry.change is not :mixed
-      or every town in entry.towns { not history.is_overstated(town) })
+}
+
+// A ＊ wouldn't tell viewers that any town fell, so it never stands for an overstated one.
+pub spec fn hides_no_fall(entry: Entry, history: History) -> Bool {
+  entry.change is not :mixed or every town in entry.towns { not history.is_overstated(town) }
 }
 
 // Only a town is ever chosen though its name doesn't fit.
@@ -36,11 +40,8 @@ pub spec fn is_good_choice(
 ) -> Bool {
   is_from_atlas(entry, atlas)
     and is_accurate(entry, history)
+    and hides_no_fall(entry, history)
     and fits_or_is_town(entry, screen_width)
-}
-
-pub spec fn shows(entries: [Entry], town: Int) -> Bool {
-  any entry in entries { entry.towns.has(town) }
 }
 
 // Returns names for the due towns that have an intensity, strongest first, and then for those that
@@ -49,10 +50,6 @@ pub spec fn shows(entries: [Entry], town: Int) -> Bool {
 pub fn entries(atlas: Atlas, history: History, screen_width: Int) -> List<Entry> {
   claim is_strongest_first(result)
   claim every entry in result { is_good_choice(entry, atlas, history, screen_width) }
-  claim every town in atlas.towns {
-    if history.now.has(town) and history.is_due(town) { shows(result, town) }
-  }
-
   claim every town: Int {
     is_due = atlas.towns.has(town) and history.is_due(town)
     times_shown(result, town) == if is_due { 1 } else { 0 }
@@ -63,10 +60,6 @@ pub fn entries(atlas: Atlas, history: History, screen_width: Int) -> List<Entry>
     invariant is_strongest_first(chosen)
       and every entry in chosen { strength(entry.intensity) > at }
     invariant every entry in chosen { is_good_choice(entry, atlas, history, screen_width) }
-    invariant every town in atlas.towns {
-      if history.is_due(town) and strength(history.now.get(town)) > at { shows(chosen, town) }
-    }
-
     invariant every town: Int {
       is_done =
         atlas.towns.has(town) and history.is_due(town) and strength(history.now.get(town)) > at
@@ -89,10 +82,6 @@ fn entries_at(
     entry.intensity == intensity and is_good_choice(entry, atlas, history, screen_width)
   }
 
-  claim every town in atlas.towns {
-    if history.is_listed_at(town, intensity) { shows(result, town) }
-  }
-
   claim every town: Int {
     belongs = atlas.towns.has(town) and history.is_listed_at(town, intensity)
     times_shown(result, town) == if belongs { 1 } else { 0 }
@@ -107,7 +96,7 @@ fn entries_at(
     }
 
     invariant every town in shown {
-      shows(chosen, town) and atlas.towns.has(town) and history.is_listed_at(town, intensity)
+      atlas.towns.has(town) and history.is_listed_at(town, intensity)
     }
 
     invariant every town: Int {
