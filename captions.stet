@@ -250,8 +250,8 @@ export fn compose(
 
   limits.check(screen, atlas.towns.size)
   now = reporting.by_town(atlas.towns, reports, corrections)
-  before = if previous is some(aired) { changes.told_by(aired, atlas.towns) } else { now }
-  history = History { before, now, lowest: limits.lowest }
+  told = if previous is some(aired) { changes.told_by(aired, atlas.towns) } else { Map() }
+  history = History { told, now, lowest: limits.lowest, is_first: previous is none }
   entries = condense.entries(atlas, history, screen.width)
 
   // The history says just what the reports and the previous bulletin do.
@@ -319,8 +319,7 @@ export fn compose(
     town => reporting.has_report(town, reports, corrections),
   )
 
-  // A first bulletin is compared with itself, but viewers have been told nothing yet.
-  if previous is not none { made.remembered = history.to_remember(made.towns_shown()) }
+  made.remembered = history.to_remember(made)
   made
 }
 
@@ -328,12 +327,7 @@ proof fn priority_is_by_weight(entry: Entry, town: Int, history: History, previo
   require page_limit.ranks_with(entry, town, history)
   require every shown in entry.towns { history.now.get(shown) == entry.intensity }
   require every code: Int {
-    strength(history.before.get(code))
-      == if previous is none {
-        strength(history.now.get(code))
-      } else {
-        strength_told(code, previous)
-      }
+    strength(history.told.get(code)) == strength_told(code, previous)
   }
 
   claim may_go_ahead(entry, town, history.now.get(town), previous)

@@ -1,11 +1,21 @@
 // Compares the towns' intensities with those that viewers were last told.
 
-import ./bulletin { Bulletin, Change, Entry, Told, strength, strength_remembered, strength_shown }
+import ./bulletin {
+  Bulletin, Change, Entry, Told, strength, strength_remembered, strength_shown, times_shown,
+}
 import ./problem { Problem }
 import ./reports { Intensity }
 
-// Each town's intensity as viewers were last told it and as it is now, and the lowest that's news.
-pub data History { before: Map<Int, Intensity>, now: Map<Int, Intensity>, lowest: Intensity? }
+// All that decides which towns a bulletin shows, and with what marks.
+pub data History {
+  // The intensity that each town was last shown with. This is empty for a first bulletin.
+  told: Map<Int, Intensity>,
+  now: Map<Int, Intensity>,
+  // The lowest intensity that's news.
+  lowest: Intensity?,
+  // Everything in a first bulletin is new, so nothing in it is marked.
+  is_first: Bool,
+}
 
 // Returns the intensity that each town was last shown with, in this bulletin or an earlier one, by
 // its own name or by a region's.
@@ -21,65 +31,67 @@ pub fn told_by(previous: Bulletin, towns: Set<Int>) -> Map<Int, Intensity> fails
       and previous.strength_told(town) > 0
   }
 
-  var shown = Map<Int, Intensity>()
+  var told = Map<Int, Intensity>()
   for number, page in previous.pages {
-    invariant is_record_of(shown, previous.pages[..number].flat_map(done => done.entries()))
+    invariant is_record_of(told, previous.pages[..number].flat_map(done => done.entries()))
 
     spec earlier = previous.pages[..number].flat_map(done => done.entries())
     for row, line in page.lines {
-      invariant is_record_of(shown, earlier + page.lines[..row].flat_map(done => done.entries))
+      invariant is_record_of(told, earlier + page.lines[..row].flat_map(done => done.entries))
 
       spec above = earlier + page.lines[..row].flat_map(done => done.entries)
       for at, entry in line.entries {
-        invariant is_record_of(shown, above + line.entries[..at])
+        invariant is_record_of(told, above + line.entries[..at])
 
-        record(edit shown, entry)
+        record(edit told, entry)
       }
     }
   }
 
-  for at, told in previous.remembered {
+  for at, kept in previous.remembered {
     invariant every town: Int {
-      strength(shown.get(town)) == max(
+      strength(told.get(town)) == max(
         strength_shown(previous.entries(), town),
         strength_remembered(previous.remembered[..at], town),
       )
     }
 
-    reports.keep_strongest(edit shown, told.town, told.intensity)
+    reports.keep_strongest(edit told, kept.town, kept.intensity)
   }
 
   // Such a town would have to be shown as withdrawn, and there's no name for it.
-  for town, _ in shown {
+  for town, _ in told {
     if not towns.has(town) { fail :unknown_previous_town(town) }
   }
 
-  shown
+  told
 }
 
-spec fn is_record_of(shown: Map<Int, Intensity>, entries: [Entry]) -> Bool {
-  every town: Int { strength(shown.get(town)) == strength_shown(entries, town) }
+spec fn is_record_of(told: Map<Int, Intensity>, entries: [Entry]) -> Bool {
+  every town: Int { strength(told.get(town)) == strength_shown(entries, town) }
 }
 
-fn record(edit shown: Map<Int, Intensity>, entry: Entry) {
+fn record(edit told: Map<Int, Intensity>, entry: Entry) {
   claim every town: Int {
     own = if entry.towns.has(town) { strength(entry.intensity) } else { 0 }
-    strength(shown.get(town)) == max(strength((old shown).get(town)), own)
+    strength(told.get(town)) == max(strength((old told).get(town)), own)
   }
 
   intensity = entry.intensity else return
-  for town in entry.towns { reports.keep_strongest(edit shown, town, intensity) }
+  for town in entry.towns { reports.keep_strongest(edit told, town, intensity) }
 }
 
-// Returns what viewers were told of the towns that aren't shown this time.
-pub fn History.to_remember(self, shown: Set<Int>) -> List<Told> {
+// Returns what viewers were told of the towns that a new bulletin doesn't show.
+pub fn History.to_remember(self, made: Bulletin) -> List<Told> {
   claim every town: Int {
     strength_remembered(result, town)
-      == if shown.has(town) { 0 } else { strength(@before.get(town)) }
+      == if times_shown(made.entries(), town) > 0 { 0 } else { strength(@told.get(town)) }
   }
 
+  if @told.is_empty() { return [] }
+  shown = made.towns_shown()
   var remembered = List<Told>()
-  for town, intensity in @before {
+  for town, intensity in @told {
     if not shown.has(town) { remembered.push(Told { town, intensity }) }
   }
 
@@ -88,9 +100,9 @@ pub fn History.to_remember(self, shown: Set<Int>) -> List<Told> {
 
 // Whether viewers were told of stronger shaking than a town now has.
 pub fn History.is_overstated(self, town: Int) -> Bool {
-  before = @before.get(town) else return false
+  told = @told.get(town) else return false
   now = @now.get(town) else return true
-  Int(now) < Int(before)
+  Int(now) < Int(told)
 }
 
 // Whether some of these towns are overstated, and others aren't.
@@ -107,7 +119,7 @@ pub fn History.is_due(self, town: Int) -> Bool {
 // Ranks the towns for room under a page limit. The heavier is higher, where a town's weight is the
 // stronger of what it has now and what viewers were told. Of equals, an overstated one is higher.
 pub fn History.priority(self, town: Int) -> Int {
-  told = if @before.get(town) is some(intensity) { Int(intensity) + 1 } else { 0 }
+  told = if @told.get(town) is some(intensity) { Int(intensity) + 1 } else { 0 }
   now = if @now.get(town) is some(intensity) { Int(intensity) + 1 } else { 0 }
   2 * max(told, now) + if @is_overstated(town) { 1 } else { 0 }
 }
@@ -117,12 +129,12 @@ pub fn History.is_listed_at(self, town: Int, intensity: Intensity?) -> Bool {
   @now.get(town) == intensity and @is_due(town)
 }
 
-// What happened to a town, given its strength in each bulletin.
-pub spec fn change_between(before: Int, now: Int) -> Change {
-  if now == before { return :unchanged }
-  if before == 0 { return :added }
+// What happened to a town, given the strength that viewers were told and the one that it has now.
+pub spec fn change_between(told: Int, now: Int) -> Change {
+  if now == told { return :unchanged }
+  if told == 0 { return :added }
   if now == 0 { return :withdrawn }
-  if now > before { :raised } else { :lowered }
+  if now > told { :raised } else { :lowered }
 }
 
 // Whether a change is what happened to each of some towns, or is `mixed` because two differ.
@@ -136,29 +148,29 @@ pub spec fn sums_up(change: Change, town_changes: [Change]) -> Bool {
   }
 }
 
-pub spec fn History.changes_of(self, towns: [Int]) -> [Change] {
-  towns.map(town => change_between(strength(@before.get(town)), strength(@now.get(town))))
+pub spec fn History.change_in(self, town: Int) -> Change {
+  if @is_first { return :unchanged }
+  change_between(strength(@told.get(town)), strength(@now.get(town)))
+}
+
+pub spec fn History.changes_in(self, towns: [Int]) -> [Change] {
+  towns.map(town => @change_in(town))
 }
 
 // Returns what happened to all of some towns, or `mixed` if they differ.
 pub fn History.change_of(self, towns: [Int]) -> Change {
   proved require towns.size >= 1
-  claim sums_up(result, @changes_of(towns))
+  claim sums_up(result, @changes_in(towns))
 
   first = @change_of_town(towns.first() else panic("every place has a town"))
   if towns.all(town => @change_of_town(town) == first) { first } else { :mixed }
 }
 
 fn History.change_of_town(self, town: Int) -> Change {
-  claim result == change_between(strength(@before.get(town)), strength(@now.get(town)))
+  claim result == @change_in(town)
 
-  now = @now.get(town) else return if @before.has(town) { :withdrawn } else { :unchanged }
-  before = @before.get(town) else return :added
-  if Int(now) > Int(before) {
-    :raised
-  } else if Int(now) < Int(before) {
-    :lowered
-  } else {
-    :unchanged
-  }
+  if @is_first { return :unchanged }
+  now = @now.get(town) else return if @told.has(town) { :withdrawn } else { :unchanged }
+  told = @told.get(town) else return :added
+  if Int(now) > Int(told) { :raised } else if Int(now) < Int(told) { :lowered } else { :unchanged }
 }

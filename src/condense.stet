@@ -19,7 +19,7 @@ pub spec fn is_from_atlas(entry: Entry, atlas: Atlas) -> Bool {
 pub spec fn is_accurate(entry: Entry, history: History) -> Bool {
   (every town in entry.towns { history.now.get(town) == entry.intensity })
     and (entry.intensity is not none or entry.towns == [entry.place])
-    and changes.sums_up(entry.change, history.changes_of(entry.towns))
+    and changes.sums_up(entry.change, history.changes_in(entry.towns))
 }
 
 // A ＊ wouldn't tell viewers that any town fell, so it never stands for an overstated one.
