@@ -10,6 +10,7 @@ import ./src/condense
 import ./src/layout { Screen }
 import ./src/limits as limiting { Limits }
 import ./src/problem { PlaceProblem, Problem }
+import ./src/ranking
 import ./src/reports as reporting { Correction, Intensity, Report }
 import ./src/page_limit
 import ./src/width { cells_of }
@@ -289,12 +290,12 @@ export fn compose(
   // The history ranks the towns just as the reports and the previous bulletin do.
   prove every entry in made.entries() {
     every town: Int {
-      if page_limit.ranks_with(entry, town, history) {
+      if ranking.may_go_ahead(entry, town, history) {
         may_go_ahead(entry, town, history.now.get(town), previous)
       }
     }
   } by {
-    priority_is_by_weight(entry, town, history, previous)
+    rankings_agree(entry, town, history, previous)
   }
 
   prove every town: Int {
@@ -323,8 +324,8 @@ export fn compose(
   made
 }
 
-proof fn priority_is_by_weight(entry: Entry, town: Int, history: History, previous: Bulletin?) {
-  require page_limit.ranks_with(entry, town, history)
+proof fn rankings_agree(entry: Entry, town: Int, history: History, previous: Bulletin?) {
+  require ranking.may_go_ahead(entry, town, history)
   require every shown in entry.towns { history.now.get(shown) == entry.intensity }
   require every code: Int {
     strength(history.told.get(code)) == strength_told(code, previous)

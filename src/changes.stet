@@ -116,14 +116,6 @@ pub fn History.is_due(self, town: Int) -> Bool {
   is_news or @is_overstated(town)
 }
 
-// Ranks the towns for room under a page limit. The heavier is higher, where a town's weight is the
-// stronger of what it has now and what viewers were told. Of equals, an overstated one is higher.
-pub fn History.priority(self, town: Int) -> Int {
-  told = if @told.get(town) is some(intensity) { Int(intensity) + 1 } else { 0 }
-  now = if @now.get(town) is some(intensity) { Int(intensity) + 1 } else { 0 }
-  2 * max(told, now) + if @is_overstated(town) { 1 } else { 0 }
-}
-
 // Whether a town goes under this intensity's heading, or for none, among the withdrawn.
 pub fn History.is_listed_at(self, town: Int, intensity: Intensity?) -> Bool {
   @now.get(town) == intensity and @is_due(town)

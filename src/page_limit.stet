@@ -6,6 +6,7 @@ import ./bulletin { Bulletin, Entry, is_strongest_first, strength, times_shown }
 import ./changes { History }
 import ./layout { Screen }
 import ./problem { Problem }
+import ./ranking
 import ./reports { Intensity }
 
 // Whether some names were chosen from these entries, with none repeated or put before a stronger.
@@ -15,20 +16,13 @@ pub spec fn is_choice_of(chosen: [Entry], entries: [Entry]) -> Bool {
     and every town: Int { times_shown(chosen, town) <= times_shown(entries, town) }
 }
 
-// Whether a name's priority is at least a town's.
-pub spec fn ranks_with(entry: Entry, town: Int, history: History) -> Bool {
-  opaque
-
-  any shown in entry.towns { history.priority(shown) >= history.priority(town) }
-}
-
-// Whether no town was left out for a name with a lower priority.
-pub spec fn are_heaviest(chosen: [Entry], entries: [Entry], history: History) -> Bool {
+// Whether each chosen name may go ahead of every town that was left out.
+pub spec fn keeps_to_ranking(chosen: [Entry], entries: [Entry], history: History) -> Bool {
   opaque
 
   every town: Int {
     if times_shown(chosen, town) == 0 and times_shown(entries, town) > 0 {
-      every entry in chosen { ranks_with(entry, town, history) }
+      every entry in chosen { ranking.may_go_ahead(entry, town, history) }
     }
   }
 }
@@ -84,7 +78,7 @@ pub fn lay_out(
     every page in result.pages { layout.fits(page, screen) and layout.reads_correctly(page) }
   }
 
-  claim if succeeds { are_heaviest(result.entries(), entries, history) }
+  claim if succeeds { keeps_to_ranking(result.entries(), entries, history) }
   claim if succeeds { result.closes_only_at_end() }
   claim if succeeds {
     if page_limit is some(limit) {
@@ -131,22 +125,6 @@ pub fn lay_out(
   limited
 }
 
-proof fn more_has_no_fewer_digits(less: Int, more: Int) {
-  require 0 <= less <= more
-  claim decimal(less).size <= decimal(more).size
-
-  if less >= 10 { more_has_no_fewer_digits(less / 10, more / 10) }
-}
-
-// A name has the highest priority of any of its towns.
-fn priority_of(towns: [Int], history: History) -> Int {
-  proved require towns.size >= 1
-  claim any town in towns { history.priority(town) == result }
-  claim every town in towns { history.priority(town) <= result }
-
-  towns.map(town => history.priority(town)).max() else panic("every place has a town")
-}
-
 spec fn is_named(place: Int, entries: [Entry]) -> Bool {
   any entry in entries { entry.place == place }
 }
@@ -155,8 +133,8 @@ spec fn lacks_a_town(chosen: [Entry], entries: [Entry]) -> Bool {
   any town: Int { times_shown(chosen, town) < times_shown(entries, town) }
 }
 
-// Lays out as many of the heaviest names as leave room for a closing line. They don't all fit, or
-// there would be no need for one.
+// Lays out as many names from the front of the queue as leave room for a closing line. They don't
+// all fit, or there would be no need for one.
 fn fill(entries: [Entry], history: History, screen: Screen, page_limit: Int) -> Bulletin {
   proved require screen.height >= 1 and page_limit >= 1 and is_strongest_first(entries)
   proved require every entry in entries {
@@ -164,7 +142,7 @@ fn fill(entries: [Entry], history: History, screen: Screen, page_limit: Int) -> 
   }
 
   proved require entries.size >= 1 and are_known_by_place(entries)
-  claim are_heaviest(result.entries(), entries, history)
+  claim keeps_to_ranking(result.entries(), entries, history)
   claim is_choice_of(result.entries(), entries) and lacks_a_town(result.entries(), entries)
   claim layout.pages_when_closed(result, screen) <= page_limit and result.remembered.is_empty()
   claim every page in result.pages {
@@ -173,8 +151,7 @@ fn fill(entries: [Entry], history: History, screen: Screen, page_limit: Int) -> 
 
   prove times_shown(entries, entries[0].towns[0]) >= 1
 
-  // The sort is stable, so equals get room in their usual order.
-  queue = entries.sorted_by(entry => -priority_of(entry.towns, history))
+  queue = ranking.queue(entries, history)
 
   // One more name never takes fewer lines, so halving finds the first that doesn't fit.
   var best = Bulletin { pages: [] }, fitting = 0, too_many = queue.size
@@ -182,11 +159,11 @@ fn fill(entries: [Entry], history: History, screen: Screen, page_limit: Int) -> 
     invariant is_choice_of(best.entries(), entries) and lacks_a_town(best.entries(), entries)
 
     // Each try is the front of the queue, so it doesn't matter where the search ends.
-    invariant are_heaviest(best.entries(), entries, history)
+    invariant keeps_to_ranking(best.entries(), entries, history)
 
     count = fitting + (too_many - fitting) / 2
     chosen = without(entries, queue[count..])
-    proof front_is_heaviest(chosen, entries, queue, count, history)
+    proof front_keeps_to_ranking(chosen, entries, queue, count, history)
     tried = layout.fill_pages(chosen, screen)
     if layout.pages_when_closed(tried, screen) <= page_limit {
       best = tried
