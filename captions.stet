@@ -3,6 +3,8 @@
 // A panic would abort the graphics program, so each index and sum has to be proved safe.
 must only panic explicitly
 
+part src/proofs/captions
+
 import ./src/atlas { Atlas }
 import ./src/bulletin { Bulletin, Change, Entry, Line, strength, times_shown }
 import ./src/changes { History }
@@ -14,103 +16,6 @@ import ./src/ranking
 import ./src/reports as reporting { Correction, Intensity, Report }
 import ./src/page_limit
 import ./src/width { cells_of }
-
-// The strength that a town was last shown with, or 0 if it never was, or has been withdrawn since.
-spec fn strength_told(town: Int, previous: Bulletin?) -> Int {
-  if previous is some(aired) { aired.strength_told(town) } else { 0 }
-}
-
-spec fn was_told(town: Int, previous: Bulletin?) -> Bool { strength_told(town, previous) > 0 }
-
-spec fn is_overstated_at(town: Int, intensity: Intensity?, previous: Bulletin?) -> Bool {
-  strength(intensity) < strength_told(town, previous)
-}
-
-// Whether a town that now has this intensity is overstated, or is strong enough to show.
-spec fn is_due_at(town: Int, intensity: Intensity?, previous: Bulletin?, limits: Limits) -> Bool {
-  is_overstated_at(town, intensity, previous)
-    or (intensity is not none and strength(intensity) >= strength(limits.lowest))
-}
-
-spec fn is_due(
-  town: Int,
-  reports: [Report],
-  corrections: [Correction],
-  previous: Bulletin?,
-  limits: Limits,
-) -> Bool {
-  any intensity: Intensity? {
-    reporting.reported(town, intensity, reports, corrections)
-      and is_due_at(town, intensity, previous, limits)
-  }
-}
-
-// The stronger of what a town has now and what viewers were told. A name has its heaviest town's.
-spec fn weight(town: Int, intensity: Intensity?, previous: Bulletin?) -> Int {
-  max(strength(intensity), strength_told(town, previous))
-}
-
-// Whether a name may have room while a town with this intensity waits. It mustn't be lighter, and
-// if it's just as heavy as an overstated town, it has to have one too.
-spec fn may_go_ahead(entry: Entry, town: Int, intensity: Intensity?, previous: Bulletin?) -> Bool {
-  opaque
-
-  any shown in entry.towns {
-    lead = weight(shown, entry.intensity, previous) - weight(town, intensity, previous)
-    may_win_tie = is_overstated_at(shown, entry.intensity, previous)
-      or not is_overstated_at(town, intensity, previous)
-    lead > 0 or (lead == 0 and may_win_tie)
-  }
-}
-
-// What has happened to a town that now has this intensity.
-spec fn change_since(previous: Bulletin?, town: Int, intensity: Intensity?) -> Change {
-  aired = previous else return :unchanged
-  changes.change_between(aired.strength_told(town), strength(intensity))
-}
-
-spec fn has_right_change(entry: Entry, previous: Bulletin?) -> Bool {
-  town_changes = entry.towns.map(town => change_since(previous, town, entry.intensity))
-  changes.sums_up(entry.change, town_changes)
-}
-
-spec fn shows_each_fall(entry: Entry, previous: Bulletin?) -> Bool {
-  every town in entry.towns {
-    if entry.intensity is not none and is_overstated_at(town, entry.intensity, previous) {
-      entry.change is :lowered and entry.text.bytes.starts_with("↓")
-    }
-  }
-}
-
-// Whether a town's name and the mark for a change don't fit on a line of their own.
-spec fn is_too_wide(town: Int, change: Change, atlas: Atlas, screen: Screen) -> Bool {
-  any area in atlas.areas {
-    area.code == town
-      and area.towns == [town]
-      and layout.width_alone(area.label) + cells_of(bulletin.mark(change)) > screen.width
-  }
-}
-
-// Whether a closing line counts those of some towns that have a report, or all of them if none has,
-// and gives the strongest of their intensities.
-spec fn is_truthful(
-  line: Line,
-  towns: [Int],
-  reports: [Report],
-  corrections: [Correction],
-) -> Bool {
-  with_report = towns.count(town => reporting.has_report(town, reports, corrections))
-  line.left_out is some(count)
-    and count == (if with_report > 0 { with_report } else { towns.size })
-    and (any town in towns {
-      reporting.reported(town, line.intensity, reports, corrections)
-    })
-    and every report in reports {
-      if towns.has(report.town) {
-        strength(reporting.corrected(report, corrections)) <= strength(line.intensity)
-      }
-    }
-}
 
 // Makes the pages for one earthquake. Pass all its reports so far, in any order, and all its
 // corrections, oldest first. `previous` is the bulletin that last went on air. Changes from what
@@ -253,85 +158,15 @@ export fn compose(
   now = reporting.by_town(atlas.towns, reports, corrections)
   told = if previous is some(aired) { changes.told_by(aired, atlas.towns) } else { Map() }
   history = History { told, now, lowest: limits.lowest, is_first: previous is none }
+  proof towns_agree(history, reports, corrections, previous, limits)
+
   entries = condense.entries(atlas, history, screen.width)
-
-  // The history says just what the reports and the previous bulletin do.
-  prove every town: Int {
-    reporting.reported(town, history.now.get(town), reports, corrections)
-  }
-
-  prove every town: Int {
-    history.is_due(town) == is_due_at(town, history.now.get(town), previous, limits)
-  }
-
-  prove every entry in entries { has_right_change(entry, previous) }
-  prove every entry in entries { shows_each_fall(entry, previous) }
-
-  // A name that doesn't fit is a single town's, and is as wide as its mark and its label together.
-  prove every entry in entries {
-    if layout.width_alone(entry.text) > screen.width {
-      reporting.reported(entry.place, entry.intensity, reports, corrections)
-        and is_due_at(entry.place, entry.intensity, previous, limits)
-        and is_too_wide(
-          entry.place,
-          change_since(previous, entry.place, entry.intensity),
-          atlas,
-          screen,
-        )
-    }
-  }
-
-  prove every entry in entries {
-    layout.width_alone(entry.text) <= max(screen.width, safe_width(atlas))
-  }
+  proof entries_agree(entries, history, atlas, reports, corrections, screen, previous, limits)
 
   var made = page_limit.lay_out(entries, atlas.towns, history, screen, limits.pages)
-
-  // The history ranks the towns just as the reports and the previous bulletin do.
-  prove every entry in made.entries() {
-    every town: Int {
-      if ranking.may_go_ahead(entry, town, history) {
-        may_go_ahead(entry, town, history.now.get(town), previous)
-      }
-    }
-  } by {
-    rankings_agree(entry, town, history, previous)
-  }
-
-  prove every town: Int {
-    every intensity: Intensity? {
-      if reporting.reported(town, intensity, reports, corrections) {
-        history.now.get(town) == intensity
-      }
-    }
-  }
-
-  // The closing line was counted from the history, and the reports give the same towns.
-  spec left_out = page_limit.towns_left_out(made.entries(), atlas.towns, history)
-  proof filter_same(
-    atlas.towns.keys(),
-    town => history.is_due(town) and times_shown(made.entries(), town) == 0,
-    town => is_due(town, reports, corrections, previous, limits)
-      and times_shown(made.entries(), town) == 0,
-  )
-  proof count_same(
-    left_out,
-    town => history.now.has(town),
-    town => reporting.has_report(town, reports, corrections),
-  )
-
   made.remembered = history.to_remember(made)
+  proof omissions_agree(made.entries(), history, atlas, reports, corrections, previous, limits)
   made
-}
-
-proof fn rankings_agree(entry: Entry, town: Int, history: History, previous: Bulletin?) {
-  require ranking.may_go_ahead(entry, town, history)
-  require every shown in entry.towns { history.now.get(shown) == entry.intensity }
-  require every code: Int {
-    strength(history.told.get(code)) == strength_told(code, previous)
-  }
-
-  claim may_go_ahead(entry, town, history.now.get(town), previous)
 }
 
 // Returns the width that the atlas's longest town needs when it's marked. Check the screen against
@@ -362,3 +197,102 @@ export fn explain(problem: Problem) -> Text { "{problem}" }
 
 // Returns a message for a log, in English.
 export fn explain_place(problem: PlaceProblem) -> Text { "{problem}" }
+
+// The rest of this file defines the terms that `compose`'s claims use.
+
+// The strength that a town was last shown with, or 0 if it never was, or has been withdrawn since.
+spec fn strength_told(town: Int, previous: Bulletin?) -> Int {
+  if previous is some(aired) { aired.strength_told(town) } else { 0 }
+}
+
+spec fn was_told(town: Int, previous: Bulletin?) -> Bool { strength_told(town, previous) > 0 }
+
+spec fn is_overstated_at(town: Int, intensity: Intensity?, previous: Bulletin?) -> Bool {
+  strength(intensity) < strength_told(town, previous)
+}
+
+// Whether a town that now has this intensity is overstated, or is strong enough to show.
+spec fn is_due_at(town: Int, intensity: Intensity?, previous: Bulletin?, limits: Limits) -> Bool {
+  is_overstated_at(town, intensity, previous)
+    or (intensity is not none and strength(intensity) >= strength(limits.lowest))
+}
+
+spec fn is_due(
+  town: Int,
+  reports: [Report],
+  corrections: [Correction],
+  previous: Bulletin?,
+  limits: Limits,
+) -> Bool {
+  any intensity: Intensity? {
+    reporting.reported(town, intensity, reports, corrections)
+      and is_due_at(town, intensity, previous, limits)
+  }
+}
+
+// The stronger of what a town has now and what viewers were told. A name has its heaviest town's.
+spec fn weight(town: Int, intensity: Intensity?, previous: Bulletin?) -> Int {
+  max(strength(intensity), strength_told(town, previous))
+}
+
+// Whether a name may have room while a town with this intensity waits. It mustn't be lighter, and
+// if it's just as heavy as an overstated town, it has to have one too.
+spec fn may_go_ahead(entry: Entry, town: Int, intensity: Intensity?, previous: Bulletin?) -> Bool {
+  opaque
+
+  any shown in entry.towns {
+    lead = weight(shown, entry.intensity, previous) - weight(town, intensity, previous)
+    may_win_tie = is_overstated_at(shown, entry.intensity, previous)
+      or not is_overstated_at(town, intensity, previous)
+    lead > 0 or (lead == 0 and may_win_tie)
+  }
+}
+
+// What has happened to a town that now has this intensity.
+spec fn change_since(previous: Bulletin?, town: Int, intensity: Intensity?) -> Change {
+  aired = previous else return :unchanged
+  changes.change_between(aired.strength_told(town), strength(intensity))
+}
+
+spec fn has_right_change(entry: Entry, previous: Bulletin?) -> Bool {
+  town_changes = entry.towns.map(town => change_since(previous, town, entry.intensity))
+  changes.sums_up(entry.change, town_changes)
+}
+
+spec fn shows_each_fall(entry: Entry, previous: Bulletin?) -> Bool {
+  every town in entry.towns {
+    if entry.intensity is not none and is_overstated_at(town, entry.intensity, previous) {
+      entry.change is :lowered and entry.text.bytes.starts_with("↓")
+    }
+  }
+}
+
+// Whether a town's name and the mark for a change don't fit on a line of their own.
+spec fn is_too_wide(town: Int, change: Change, atlas: Atlas, screen: Screen) -> Bool {
+  any area in atlas.areas {
+    area.code == town
+      and area.towns == [town]
+      and layout.width_alone(area.label) + cells_of(bulletin.mark(change)) > screen.width
+  }
+}
+
+// Whether a closing line counts those of some towns that have a report, or all of them if none has,
+// and gives the strongest of their intensities.
+spec fn is_truthful(
+  line: Line,
+  towns: [Int],
+  reports: [Report],
+  corrections: [Correction],
+) -> Bool {
+  with_report = towns.count(town => reporting.has_report(town, reports, corrections))
+  line.left_out is some(count)
+    and count == (if with_report > 0 { with_report } else { towns.size })
+    and (any town in towns {
+      reporting.reported(town, line.intensity, reports, corrections)
+    })
+    and every report in reports {
+      if towns.has(report.town) {
+        strength(reporting.corrected(report, corrections)) <= strength(line.intensity)
+      }
+    }
+}
