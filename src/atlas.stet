@@ -285,27 +285,3 @@ export fn Atlas.with_short_names(places: [Place]) -> Atlas fails PlaceProblem {
 
   Atlas { areas: short_names.leave_off(whole.areas, glossary), towns: whole.towns }
 }
-
-// The glossary judges a label by the nodes, and they say just what the caller's list does.
-proof fn clear_label_is_unambiguous(label: Str, towns: [Int], glossary: Glossary, places: [Place]) {
-  require not glossary.is_misleading(label, towns), hierarchy.has_distinct_codes(places)
-  require every place in places {
-    any node in glossary.nodes { node.code == place.code }
-  }
-
-  require every node in glossary.nodes {
-    hierarchy.has_listed_names(node, places)
-      and hierarchy.are_towns_of(node.towns, node.code, places)
-  }
-
-  claim is_unambiguous(label, towns, places)
-
-  // A place has only one list of regions around it, so it's the one that the glossary read.
-  prove every node in glossary.nodes {
-    every outer_names: List<Text> {
-      if hierarchy.are_outer_names(outer_names, node.code, places) {
-        outer_names == node.outer_names
-      }
-    }
-  }
-}

@@ -1,4 +1,4 @@
-// Why the glossary's judgement of a short name holds for the caller's list of places.
+// Why the glossary's judgement of a name holds for the caller's list of places.
 
 part of atlas
 
@@ -13,6 +13,26 @@ spec fn is_glossary_of(glossary: Glossary, places: [Place]) -> Bool {
         and hierarchy.are_towns_of(node.towns, node.code, places)
         and if hierarchy.is_town(node.code, places) { node.towns == [node.code] }
     }
+}
+
+// A place has only one list of regions around it, so it's the one that the glossary read.
+proof fn regions_agree(glossary: Glossary, places: [Place]) {
+  require is_glossary_of(glossary, places)
+  claim every node in glossary.nodes {
+    every outer_names: List<Text> {
+      if hierarchy.are_outer_names(outer_names, node.code, places) {
+        outer_names == node.outer_names
+      }
+    }
+  }
+}
+
+// The glossary judges a label by the nodes, and they say just what the caller's list does.
+proof fn clear_label_is_unambiguous(label: Str, towns: [Int], glossary: Glossary, places: [Place]) {
+  require is_glossary_of(glossary, places), not glossary.is_misleading(label, towns)
+  claim is_unambiguous(label, towns, places)
+
+  regions_agree(glossary, places)
 }
 
 proof fn long_towns_agree(code: Int, glossary: Glossary, places: [Place]) {
@@ -32,13 +52,7 @@ proof fn meanings_agree(glossary: Glossary, places: [Place]) {
     }
   }
 
-  prove every node in glossary.nodes {
-    every outer_names: List<Text> {
-      if hierarchy.are_outer_names(outer_names, node.code, places) {
-        outer_names == node.outer_names
-      }
-    }
-  }
+  regions_agree(glossary, places)
 }
 
 proof fn misleading_agrees(text: Str, town: Int, glossary: Glossary, places: [Place]) {
@@ -70,13 +84,7 @@ proof fn starts_agree(stem: Str, town: Int, glossary: Glossary, places: [Place])
   }
 
   only_towns_agree(town, glossary, places)
-  prove every node in glossary.nodes {
-    every outer_names: List<Text> {
-      if hierarchy.are_outer_names(outer_names, node.code, places) {
-        outer_names == node.outer_names
-      }
-    }
-  }
+  regions_agree(glossary, places)
 }
 
 proof fn clear_stems_agree(stem: Str, town: Int, glossary: Glossary, places: [Place]) {
