@@ -2,6 +2,7 @@
 
 part proofs/atlas
 
+import ./roots
 import ./short_names
 import ./hierarchy { Node, Place }
 import ./names { Glossary }
@@ -180,7 +181,7 @@ pub spec fn is_long_town(code: Int, places: [Place]) -> Bool {
 // place's name, after any of its regions. If they end inside a region's name, that region counts.
 pub spec fn could_start(label: Str, place: Place, places: [Place]) -> Bool {
   any root: Text {
-    short_names.is_root_of(root, place.name) and any outer_names: List<Text> {
+    roots.is_root_of(root, place.name) and any outer_names: List<Text> {
       hierarchy.are_outer_names(outer_names, place.code, places)
         and names.reads_as(label, root, outer_names)
     }

@@ -1,14 +1,20 @@
 // Leaves 市, 町 or 村 off towns' names, wherever a viewer would still know which place is meant.
+//
+// These are the words for the parts of a name:
+// - A kind is 都, 道, 府, 県, 市, 区, 町 or 村, anywhere in the name.
+// - A root is all that comes before a kind. 四日市市 has the roots 四日 and 四日市.
+// - An ending is a 市, 町 or 村 that comes last. No other kind is ever left off.
+// - A stem is all that comes before an ending. 四日市市 has the stem 四日市, and 中野区 has none.
+//
+// A town's short name is the stem of its label.
 
 import ./atlas { Area }
 import ./hierarchy { Node }
 import ./names { Glossary }
+import ./roots
 import ./width { cells, cells_of }
 
 const endings: List<Text> = ["市", "町", "村"]
-
-// What a viewer might put after a short name, to say what kind of place it is.
-const kinds: List<Text> = ["都", "道", "府", "県", "市", "区", "町", "村"]
 
 // The cells of its own name that a town has to be left with.
 const least_cells = 4
@@ -29,22 +35,6 @@ pub spec fn is_long_town(code: Int, glossary: Glossary) -> Bool {
   }
 }
 
-// Whether a character reads as one of the eight that say what kind of place a name is.
-spec fn is_kind(character: Str) -> Bool {
-  opaque
-
-  names.reading_key(character) is "都" | "道" | "府" | "県" | "市" | "区" | "町" | "村"
-}
-
-// Whether a name starts with this root and then a kind of place, as 横浜市中区 does with 横浜.
-pub spec fn is_root_of(root: [u8], name: Str) -> Bool {
-  opaque
-
-  any at in 0..name.size {
-    name.is_boundary(at) and root == name.bytes[..at] and is_kind(name[at..].first_chars(1))
-  }
-}
-
 // Whether an area's label, with some ending after it, could mean this place, which has other towns.
 pub spec fn could_be_taken_for(area: Area, code: Int, glossary: Glossary) -> Bool {
   opaque
@@ -54,23 +44,12 @@ pub spec fn could_be_taken_for(area: Area, code: Int, glossary: Glossary) -> Boo
   }
 }
 
-// Whether a stem reads as a root of the name of a place with other towns than these.
-pub spec fn starts_another_name(stem: Str, towns: [Int], nodes: [Node]) -> Bool {
-  opaque
-
-  any node in nodes {
-    node.towns != towns and any root: Text {
-      is_root_of(root, node.name) and names.reads_as(stem, root, node.outer_names)
-    }
-  }
-}
-
 // Whether a stem couldn't mean other towns than these, with an ending or without, or as a root.
 pub spec fn is_clear_stem(stem: Str, towns: [Int], glossary: Glossary) -> Bool {
   opaque
 
   not glossary.is_misleading(stem, towns)
-    and not starts_another_name(stem, towns, glossary.nodes)
+    and not roots.starts_another_name(stem, towns, glossary.nodes)
     and every text: Text {
       if is_stem_of(stem, text) { not glossary.is_misleading(text, towns) }
     }
@@ -106,8 +85,8 @@ pub fn leave_off(areas: [Area], glossary: Glossary) -> List<Area> {
     }
   }
 
-  root_nodes = under_each_root(glossary.nodes)
-  roots = Glossary.new(root_nodes)
+  stand_ins = roots.stand_ins(glossary.nodes)
+  by_root = Glossary.new(stand_ins)
   long_towns = Set.of(glossary.nodes.filter(has_spare_ending).map(node => node.code))
   var short = Map<Int, Area>(), whole = List<Area>()
   prove every code: Int { long_towns.has(code) == is_long_town(code, glossary) }
@@ -119,7 +98,7 @@ pub fn leave_off(areas: [Area], glossary: Glossary) -> List<Area> {
         and (short.has(done.code) or whole.has(done))
     }
 
-    if long_towns.has(area.code) and has_clear_stem(area, glossary, roots) {
+    if long_towns.has(area.code) and has_clear_stem(area, glossary, by_root) {
       short[area.code] = area
     } else {
       whole.push(area)
@@ -279,73 +258,18 @@ fn with_each_ending(stem: Str) -> List<Text> {
   endings.map(ending => stem + ending)
 }
 
-// Whether each place is there under each root of its name, and nothing else is.
-spec fn are_roots_of(roots: [Node], nodes: [Node]) -> Bool {
-  opaque
-
-  (every root in roots {
-    any node in nodes { is_under_root(root, node) }
-  })
-    and every node in nodes {
-      every name: Text {
-        if is_root_of(name, node.name) {
-          any root in roots { root.name == name and is_under_root(root, node) }
-        }
-      }
-    }
-}
-
-spec fn is_under_root(root: Node, node: Node) -> Bool {
-  is_root_of(root.name, node.name)
-    and root.towns == node.towns
-    and root.outer_names == node.outer_names
-}
-
-// Returns each place once for each root of its name, with that root in place of the name.
-fn under_each_root(nodes: [Node]) -> List<Node> {
-  claim are_roots_of(result, nodes)
-
-  nodes.flat_map(node => roots_of(node.name).map(name => Node { ..node, name }))
-}
-
-// Returns all that comes before each kind of place in a name, so 横浜市中区 has 横浜 and 横浜市中.
-// 町田市 has an empty root too, which counts once a region is in front of it.
-fn roots_of(name: Str) -> List<Text> {
-  claim every root in result { is_root_of(root, name) }
-  claim every root: Text {
-    if is_root_of(root, name) {
-      any each in result { each == root }
-    }
-  }
-
-  var roots = List<Text>()
-  for at in 0..name.size {
-    invariant every done in 0..at {
-      if name.is_boundary(done) and is_kind(name[done..].first_chars(1)) {
-        any root in roots { root.bytes == name.bytes[..done] }
-      }
-    }
-
-    if name.is_boundary(at) and kinds.has(names.reading_key(name[at..].first_chars(1))) {
-      roots.push(name[..at])
-    }
-  }
-
-  roots
-}
-
 // Whether a label without its ending couldn't mean any other place. A viewer can't tell which
 // ending was left off, or that any was, or that the place is a town.
-fn has_clear_stem(area: Area, glossary: Glossary, roots: Glossary) -> Bool {
-  proved require are_roots_of(roots.nodes, glossary.nodes)
+fn has_clear_stem(area: Area, glossary: Glossary, by_root: Glossary) -> Bool {
+  proved require roots.are_stand_ins(by_root.nodes, glossary.nodes)
   claim result == any stem: Text {
     is_stem_of(stem, area.label) and is_clear_stem(stem, area.towns, glossary)
   }
 
   stem = stem_of(area.label) else return false
-  prove roots.is_misleading(stem, area.towns)
-    == starts_another_name(stem, area.towns, glossary.nodes)
+  prove by_root.is_misleading(stem, area.towns)
+    == roots.starts_another_name(stem, area.towns, glossary.nodes)
   not glossary.could_mislead(stem, area.towns)
-    and not roots.could_mislead(stem, area.towns)
+    and not by_root.could_mislead(stem, area.towns)
     and not with_each_ending(stem).any(text => glossary.could_mislead(text, area.towns))
 }

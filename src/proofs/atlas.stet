@@ -79,7 +79,7 @@ proof fn only_town(towns: [Int], town: Int) {
 
 proof fn starts_agree(stem: Str, town: Int, glossary: Glossary, places: [Place]) {
   require is_glossary_of(glossary, places)
-  claim short_names.starts_another_name(stem, [town], glossary.nodes) == any place in places {
+  claim roots.starts_another_name(stem, [town], glossary.nodes) == any place in places {
     could_start(stem, place, places) and not hierarchy.are_towns_of([town], place.code, places)
   }
 
