@@ -19,48 +19,6 @@ const endings: List<Text> = ["市", "町", "村"]
 // The cells of its own name that a town has to be left with.
 const least_cells = 4
 
-// Whether a text is a stem and then one of the endings.
-pub spec fn is_stem_of(stem: [u8], text: [u8]) -> Bool {
-  text == stem + "市".bytes or text == stem + "町".bytes or text == stem + "村".bytes
-}
-
-// Whether a name has an ending, and at least four cells before it.
-pub spec fn is_long(name: [u8]) -> Bool {
-  any stem: Text { is_stem_of(stem, name) and cells_of(stem) >= 4 }
-}
-
-pub spec fn is_long_town(code: Int, glossary: Glossary) -> Bool {
-  any node in glossary.nodes {
-    node.code == code and node.towns == [code] and is_long(node.name)
-  }
-}
-
-// Whether an area's label, with some ending after it, could mean this place, which has other towns.
-pub spec fn could_be_taken_for(area: Area, code: Int, glossary: Glossary) -> Bool {
-  opaque
-
-  any text: Text {
-    is_stem_of(area.label, text) and glossary.is_rival(code, text, area.towns)
-  }
-}
-
-// Whether a stem couldn't mean other towns than these, with an ending or without, or as a root.
-pub spec fn is_clear_stem(stem: Str, towns: [Int], glossary: Glossary) -> Bool {
-  opaque
-
-  not glossary.is_misleading(stem, towns)
-    and not roots.starts_another_name(stem, towns, glossary.nodes)
-    and every text: Text {
-      if is_stem_of(stem, text) { not glossary.is_misleading(text, towns) }
-    }
-}
-
-pub spec fn may_be_short(area: Area, glossary: Glossary) -> Bool {
-  is_long_town(area.code, glossary) and any stem: Text {
-    is_stem_of(stem, area.label) and is_clear_stem(stem, area.towns, glossary)
-  }
-}
-
 // Returns the same areas, with a short label for each town that can have one.
 pub fn leave_off(areas: [Area], glossary: Glossary) -> List<Area> {
   proved require areas.all_distinct(area => area.code)
@@ -85,108 +43,82 @@ pub fn leave_off(areas: [Area], glossary: Glossary) -> List<Area> {
     }
   }
 
+  var short = candidates(areas, glossary)
+  settle_clashes(edit short, areas, glossary)
+  relabeled(areas, short)
+}
+
+// Returns the towns that are long enough and whose stems are clear, by their codes.
+fn candidates(areas: [Area], glossary: Glossary) -> Map<Int, Area> {
+  proved require areas.all_distinct(area => area.code)
+  claim is_selection_of(result, areas)
+  claim every area in areas { result.has(area.code) == may_be_short(area, glossary) }
+
   stand_ins = roots.stand_ins(glossary.nodes)
   by_root = Glossary.new(stand_ins)
   long_towns = Set.of(glossary.nodes.filter(has_spare_ending).map(node => node.code))
-  var short = Map<Int, Area>(), whole = List<Area>()
   prove every code: Int { long_towns.has(code) == is_long_town(code, glossary) }
+
+  var found = Map<Int, Area>()
   for at, area in areas {
-    invariant every code, listed in short { listed.code == code and areas[..at].has(listed) }
-    invariant every listed in whole { areas[..at].has(listed) and not short.has(listed.code) }
-    invariant every done in areas[..at] {
-      short.has(done.code) == may_be_short(done, glossary)
-        and (short.has(done.code) or whole.has(done))
-    }
+    invariant is_selection_of(found, areas[..at])
+    invariant every done in areas[..at] { found.has(done.code) == may_be_short(done, glossary) }
 
     if long_towns.has(area.code) and has_clear_stem(area, glossary, by_root) {
-      short[area.code] = area
-    } else {
-      whole.push(area)
+      found[area.code] = area
     }
   }
 
-  spec allowed = short
-  spec first_whole = whole
-  keep_apart(edit short, whole, glossary)
+  found
+}
 
-  // Every area that isn't short was checked, and only such an area took a town out.
-  prove every area: Area {
-    is_whole(area, first_whole, allowed, short) == (areas.has(area) and not short.has(area.code))
+fn has_spare_ending(node: Node) -> Bool {
+  claim result == (node.towns == [node.code] and is_long(node.name))
+
+  node.towns == [node.code] and stem_of(node.name) is some(stem) and cells(stem) >= least_cells
+}
+
+// Whether a label without its ending couldn't mean any other place. A viewer can't tell which
+// ending was left off, or that any was, or that the place is a town.
+fn has_clear_stem(area: Area, glossary: Glossary, by_root: Glossary) -> Bool {
+  proved require roots.are_stand_ins(by_root.nodes, glossary.nodes)
+  claim result == any stem: Text {
+    is_stem_of(stem, area.label) and is_clear_stem(stem, area.towns, glossary)
   }
 
-  prove every area in areas {
-    if allowed.has(area.code) and not short.has(area.code) {
-      any other in areas {
-        not short.has(other.code) and could_be_taken_for(other, area.code, glossary)
-      }
-    }
-  }
-
-  shown = areas.map(area => {
-    if short.has(area.code) and stem_of(area.label) is some(label) {
-      Area { ..area, label }
-    } else {
-      area
-    }
-  })
-
-  prove every at, area in areas { (shown[at].label == area.label) == not short.has(area.code) }
-  shown
+  stem = stem_of(area.label) else return false
+  prove by_root.is_misleading(stem, area.towns)
+    == roots.starts_another_name(stem, area.towns, glossary.nodes)
+  not glossary.could_mislead(stem, area.towns)
+    and not by_root.could_mislead(stem, area.towns)
+    and not with_each_ending(stem).any(text => glossary.could_mislead(text, area.towns))
 }
 
 // Takes out of `short` each town that a whole label could be taken for, as the region 石川県能登
 // could be for a short 能登町. That town's label is then whole too, and has to be checked in turn.
-fn keep_apart(edit short: Map<Int, Area>, take whole: List<Area>, glossary: Glossary) {
+fn settle_clashes(edit short: Map<Int, Area>, areas: [Area], glossary: Glossary) {
+  proved require is_selection_of(short, areas) and areas.all_distinct(area => area.code)
   claim only_loses(old short, short)
-  claim every area: Area {
-    if is_whole(area, old whole, old short, short) { is_apart(area, short, glossary) }
-  }
-
+  claim every area in areas { short.has(area.code) or has_no_clash(area, short, glossary) }
   claim every town, _ in old short {
-    short.has(town) or is_mistakable(town, old whole, old short, short, glossary)
+    short.has(town) or is_mistakable(town, areas, short, glossary)
   }
 
-  while not whole.is_empty() {
-    decreases short.size + whole.size
+  var unchecked = areas.filter(area => not short.has(area.code))
+  while not unchecked.is_empty() {
+    decreases short.size + unchecked.size
     invariant only_loses(old short, short)
-    invariant every area in whole { is_whole(area, old whole, old short, short) }
-    invariant every area: Area {
-      if is_whole(area, old whole, old short, short) {
-        whole.has(area) or is_apart(area, short, glossary)
-      }
+    invariant every area in unchecked { areas.has(area) and not short.has(area.code) }
+    invariant every area in areas {
+      short.has(area.code) or unchecked.has(area) or has_no_clash(area, short, glossary)
     }
 
     invariant every town, _ in old short {
-      short.has(town) or is_mistakable(town, old whole, old short, short, glossary)
+      short.has(town) or is_mistakable(town, areas, short, glossary)
     }
 
-    area = whole.remove(whole.size - 1)
-    whole.append(take_out(edit short, short_meanings(area, glossary)))
-  }
-}
-
-spec fn only_loses(before: Map<Int, Area>, after: Map<Int, Area>) -> Bool {
-  every town, area in after { before.get(town) == area }
-}
-
-// Whether an area was whole from the start, or has been taken out of the short ones.
-spec fn is_whole(area: Area, whole: [Area], before: Map<Int, Area>, after: Map<Int, Area>) -> Bool {
-  whole.has(area) or any town, listed in before { listed == area and not after.has(town) }
-}
-
-spec fn is_apart(area: Area, short: Map<Int, Area>, glossary: Glossary) -> Bool {
-  every town, _ in short { not could_be_taken_for(area, town, glossary) }
-}
-
-spec fn is_mistakable(
-  town: Int,
-  whole: [Area],
-  before: Map<Int, Area>,
-  after: Map<Int, Area>,
-  glossary: Glossary,
-) -> Bool {
-  any area: Area {
-    is_whole(area, whole, before, after) and could_be_taken_for(area, town, glossary)
+    area = unchecked.remove(unchecked.size - 1)
+    unchecked.append(take_out(edit short, short_meanings(area, glossary)))
   }
 }
 
@@ -230,10 +162,29 @@ fn take_out(edit short: Map<Int, Area>, towns: [Int]) -> List<Area> {
   taken
 }
 
-fn has_spare_ending(node: Node) -> Bool {
-  claim result == (node.towns == [node.code] and is_long(node.name))
+// Returns the same areas, with its stem as the label of each short one.
+fn relabeled(areas: [Area], short: Map<Int, Area>) -> List<Area> {
+  proved require every area in areas {
+    not short.has(area.code) or any stem: Text { is_stem_of(stem, area.label) }
+  }
 
-  node.towns == [node.code] and stem_of(node.name) is some(stem) and cells(stem) >= least_cells
+  claim result.size == areas.size
+  claim every at, area in areas {
+    result[at].code == area.code and result[at].towns == area.towns
+  }
+
+  claim every at, area in areas {
+    label = result[at].label
+    if short.has(area.code) { is_stem_of(label, area.label) } else { label == area.label }
+  }
+
+  areas.map(area => {
+    if short.has(area.code) and stem_of(area.label) is some(label) {
+      Area { ..area, label }
+    } else {
+      area
+    }
+  })
 }
 
 // Returns a text without its ending, if it has one.
@@ -258,18 +209,67 @@ fn with_each_ending(stem: Str) -> List<Text> {
   endings.map(ending => stem + ending)
 }
 
-// Whether a label without its ending couldn't mean any other place. A viewer can't tell which
-// ending was left off, or that any was, or that the place is a town.
-fn has_clear_stem(area: Area, glossary: Glossary, by_root: Glossary) -> Bool {
-  proved require roots.are_stand_ins(by_root.nodes, glossary.nodes)
-  claim result == any stem: Text {
+// The rest of this file defines the terms that the claims use.
+
+// Whether a text is a stem and then one of the endings.
+pub spec fn is_stem_of(stem: [u8], text: [u8]) -> Bool {
+  text == stem + "市".bytes or text == stem + "町".bytes or text == stem + "村".bytes
+}
+
+// Whether a name has an ending, and at least four cells before it.
+pub spec fn is_long(name: [u8]) -> Bool {
+  any stem: Text { is_stem_of(stem, name) and cells_of(stem) >= 4 }
+}
+
+pub spec fn is_long_town(code: Int, glossary: Glossary) -> Bool {
+  any node in glossary.nodes {
+    node.code == code and node.towns == [code] and is_long(node.name)
+  }
+}
+
+// Whether an area's label, with some ending after it, could mean this place, which has other towns.
+pub spec fn could_be_taken_for(area: Area, code: Int, glossary: Glossary) -> Bool {
+  opaque
+
+  any text: Text {
+    is_stem_of(area.label, text) and glossary.is_rival(code, text, area.towns)
+  }
+}
+
+// Whether a stem couldn't mean other towns than these, with an ending or without, or as a root.
+pub spec fn is_clear_stem(stem: Str, towns: [Int], glossary: Glossary) -> Bool {
+  opaque
+
+  not glossary.is_misleading(stem, towns)
+    and not roots.starts_another_name(stem, towns, glossary.nodes)
+    and every text: Text {
+      if is_stem_of(stem, text) { not glossary.is_misleading(text, towns) }
+    }
+}
+
+pub spec fn may_be_short(area: Area, glossary: Glossary) -> Bool {
+  is_long_town(area.code, glossary) and any stem: Text {
     is_stem_of(stem, area.label) and is_clear_stem(stem, area.towns, glossary)
   }
+}
 
-  stem = stem_of(area.label) else return false
-  prove by_root.is_misleading(stem, area.towns)
-    == roots.starts_another_name(stem, area.towns, glossary.nodes)
-  not glossary.could_mislead(stem, area.towns)
-    and not by_root.could_mislead(stem, area.towns)
-    and not with_each_ending(stem).any(text => glossary.could_mislead(text, area.towns))
+// Whether a map has some of these areas, each under its own code.
+spec fn is_selection_of(selected: Map<Int, Area>, areas: [Area]) -> Bool {
+  every code, area in selected { area.code == code and areas.has(area) }
+}
+
+spec fn only_loses(before: Map<Int, Area>, after: Map<Int, Area>) -> Bool {
+  every town, area in after { before.get(town) == area }
+}
+
+// Whether an area's whole label couldn't be taken for any of the short towns.
+spec fn has_no_clash(area: Area, short: Map<Int, Area>, glossary: Glossary) -> Bool {
+  every town, _ in short { not could_be_taken_for(area, town, glossary) }
+}
+
+// Whether some label that stays whole could be taken for this town's short name.
+spec fn is_mistakable(town: Int, areas: [Area], short: Map<Int, Area>, glossary: Glossary) -> Bool {
+  any area in areas {
+    not short.has(area.code) and could_be_taken_for(area, town, glossary)
+  }
 }
