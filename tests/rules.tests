@@ -10,14 +10,9 @@ import ../src/layout { Screen }
 import ../src/limits as limiting { Limits }
 import ../src/problem { Problem }
 import ../src/reports { Correction, Intensity, Report }
+import ./model/naming { Country, cells, reading, without_last }
 
-data Quake {
-  places: List<Place>,
-  reports: List<Report> = [],
-  corrections: List<Correction> = [],
-  // The towns that are shown without their endings.
-  short_towns: List<Int> = [],
-}
+data Quake { country: Country, reports: List<Report> = [], corrections: List<Correction> = [] }
 
 // An atlas takes its shared names from one of these. They often clash, since some are others joined
 // together, and some differ only in their form.
@@ -28,29 +23,6 @@ const name_pools: List<List<Text>> = [
   ["ハ", "バ", "ハ\u{3099}", "ハ゛", "ﾊﾞ", "e", "\u{e9}", "e\u{301}"],
   ["関ケ原", "関ヶ原", "関ｹ原", "ゲ", "ケ\u{3099}", "ヶ\u{3099}"],
 ]
-
-// What a viewer reads each of the pools' odd forms as. They're replaced in this order.
-const readings: List<(Text, Text)> = [
-  ("\u{e0100}", ""),
-  ("\u{fe00}", ""),
-  ("\u{fa10}", "塚"),
-  ("\u{fa26}", "都"),
-  ("ﾆｾｺ", "ニセコ"),
-  ("Ａ", "A"),
-  ("ハ\u{3099}", "バ"),
-  ("ハ゛", "バ"),
-  ("ﾊﾞ", "バ"),
-  ("e\u{301}", "\u{e9}"),
-  ("ヶ", "ケ"),
-  ("ｹ", "ケ"),
-  ("ケ\u{3099}", "ゲ"),
-]
-
-fn reading(text: Str) -> Text {
-  var plain: Text = text
-  for (form, usual) in readings { plain = plain.replace(form, usual) }
-  plain
-}
 
 fn random_places(edit rng: random.Rng, may_share_names: Bool, most: Int = 16) -> List<Place> {
   shared_names = name_pools[rng.below(name_pools.size)]
@@ -69,29 +41,29 @@ fn random_places(edit rng: random.Rng, may_share_names: Bool, most: Int = 16) ->
 }
 
 // Gives most names an ending and some two, whether they're towns or regions.
-fn Quake.add_endings(edit self, edit rng: random.Rng) {
-  for edit place in @places {
+fn add_endings(edit country: Country, edit rng: random.Rng) {
+  for edit place in country.places {
     place.name.add(["", "", "区", "市", "市", "町", "町", "村", "市市", "町市"][rng.below(10)])
   }
 }
 
 // Names some places after others, as a prefecture may be after its capital or a ward after its
 // city.
-fn Quake.add_namesakes(edit self, edit rng: random.Rng) {
+fn add_namesakes(edit country: Country, edit rng: random.Rng) {
   for _ in 0..rng.below(4) {
-    forms = @spellings_of(@places[rng.below(@places.size)].code)
+    forms = country.spellings_of(country.places[rng.below(country.places.size)].code)
     start = without_last(forms[rng.below(forms.size)])
     kind = ["都", "\u{fa26}", "道", "府", "県", "市", "区", "町", "村", "郡", "島"][rng.below(11)]
     rest = ["", "\u{e0100}", "市", "中区"][rng.below(4)]
-    at = rng.below(@places.size)
-    @places[at].name = start + kind + rest
+    at = rng.below(country.places.size)
+    country.places[at].name = start + kind + rest
   }
 }
 
 // Most reports agree, so that whole regions often do.
 fn Quake.add_news(edit self, edit rng: random.Rng) {
   usual = Intensity.all[rng.below(9)]
-  for town in copy @towns() {
+  for town in copy @country.towns() {
     if rng.below(4) == 0 { continue }
     intensity = if rng.below(5) == 0 { Intensity.all[rng.below(9)] } else { usual }
     @reports.push(Report { id: @reports.size, town, intensity })
@@ -117,7 +89,7 @@ fn Quake.add_news(edit self, edit rng: random.Rng) {
 // Adds a report or a correction that's likely to be refused.
 fn Quake.add_mistake(edit self, edit rng: random.Rng) {
   id = rng.below(@reports.size + 4) - 3
-  town = rng.below(@places.size + 1)
+  town = rng.below(@country.places.size + 1)
   intensity = Intensity.all[rng.below(9)]
   match rng.below(4) {
     0 => @corrections.push(Correction { report: id, intensity })
@@ -134,45 +106,27 @@ fn Quake.add_mistake(edit self, edit rng: random.Rng) {
 
 // Moves, renames, removes or splits a town, as a caller might who loads a newer list of places.
 fn Quake.revise_places(edit self, edit rng: random.Rng) {
-  towns = @towns()
-  town = copy @place(towns[rng.below(towns.size)])
-  new_code = 1 + (@places.map(place => place.code).max() else 0)
-  @places.retain(place => place != town)
+  towns = @country.towns()
+  town = copy @country.place(towns[rng.below(towns.size)])
+  new_code = 1 + (@country.places.map(place => place.code).max() else 0)
+  @country.places.retain(place => place != town)
   match rng.below(4) {
-    0 if not @places.is_empty() => {}
-    1 => @places.push(Place { ..town, parent: @places.first()?.code })
-    2 => @places.push(Place { ..town, name: "新{town.name}" })
-    else =>
-      @places.extend([town, Place { code: new_code, parent: town.code, name: "地{new_code}" }])
+    0 if not @country.places.is_empty() => {}
+    1 => @country.places.push(Place { ..town, parent: @country.places.first()?.code })
+    2 => @country.places.push(Place { ..town, name: "新{town.name}" })
+    else => @country.places.extend([
+      town,
+      Place { code: new_code, parent: town.code, name: "地{new_code}" },
+    ])
   }
 
-  rng.shuffle(edit @places)
+  rng.shuffle(edit @country.places)
 
   // The caller withdraws the reports for whatever is no longer a town.
-  left = @towns()
+  left = @country.towns()
   for report in @reports.filter(report => not left.has(report.town)) {
     @corrections.push(Correction { report: report.id, intensity: none })
   }
-}
-
-fn Quake.place(self, code: Int) -> Place {
-  @places.first_where(place => place.code == code) else panic("no place {code}")
-}
-
-// Innermost first.
-fn Quake.regions_around(self, code: Int) -> List<Int> {
-  parent = @place(code).parent else return []
-  var regions = @regions_around(parent)
-  regions.insert(0, parent)
-  regions
-}
-
-fn Quake.towns(self) -> List<Int> {
-  @places.map(place => place.code).filter(code => not @places.any(other => other.parent == code))
-}
-
-fn Quake.towns_in(self, code: Int) -> List<Int> {
-  @towns().filter(town => town == code or @regions_around(town).has(code)).sorted()
 }
 
 // From 1 for the weakest to 9 for the strongest, and 0 for no report.
@@ -223,18 +177,20 @@ fn Quake.is_overstated(self, town: Int, viewer: Viewer) -> Bool {
 }
 
 fn Quake.is_partly_overstated(self, code: Int, viewer: Viewer) -> Bool {
-  towns = @towns_in(code)
+  towns = @country.towns_in(code)
   0 < towns.count(town => @is_overstated(town, viewer)) < towns.size
 }
 
 fn Quake.due_towns(self, viewer: Viewer, lowest: Intensity?) -> List<Int> {
-  @towns().filter(town => @is_overstated(town, viewer) or @level_of(town) >= max(1, level(lowest)))
+  @country.towns()
+    .filter(town => @is_overstated(town, viewer) or @level_of(town) >= max(1, level(lowest)))
 }
 
 // Returns the change and its mark.
 fn Quake.change_since(self, viewer: Viewer, code: Int) -> (Change, Text) {
   if viewer.seen.is_empty() { return (:unchanged, "") }
-  var changes = @towns_in(code).map(town => change_between(viewer.level_of(town), @level_of(town)))
+  var changes =
+    @country.towns_in(code).map(town => change_between(viewer.level_of(town), @level_of(town)))
   changes.dedup()
   match changes {
     [:unchanged] | [:withdrawn] => (changes[0], "")
@@ -243,14 +199,6 @@ fn Quake.change_since(self, viewer: Viewer, code: Int) -> (Change, Text) {
     [:lowered] => (:lowered, "↓")
     else => (:mixed, "＊")
   }
-}
-
-fn cells(text: Str) -> Int {
-  text.char_list().sum(c => match c {
-    '\u{301}' | '\u{3099}' | '\u{fe00}' | '\u{e0100}' => 0
-    ' '..='~' | 'ｦ'..='ﾟ' => 1
-    else => 2
-  })
 }
 
 fn all_entries(bulletin: Bulletin) -> List<Entry> {
@@ -292,70 +240,23 @@ fn expect_true_entries(entries: [Entry], quake: Quake, viewer: Viewer, due: [Int
   expect entries.flat_map(entry => entry.towns).sorted() == due.sorted()
 
   for entry in entries {
-    expect entry.towns.sorted() == quake.towns_in(entry.place)
+    expect entry.towns.sorted() == quake.country.towns_in(entry.place)
     expect entry.towns.all(town => quake.level_of(town) == level(entry.intensity))
     expect entry.intensity is not none or entry.towns == [entry.place]
 
     (change, mark) = quake.change_since(viewer, entry.place)
     expect entry.change == change
     label = entry.text.strip_prefix(mark) else panic("{entry.text} lacks its mark")
-    expect label.ends_with(quake.shown_name(entry.place))
-    expect_one_meaning(label, entry.place, quake)
+    expect label.ends_with(quake.country.shown_name(entry.place))
+    expect_one_meaning(label, entry.place, quake.country)
   }
-}
-
-fn Quake.address(self, code: Int) -> Text {
-  @regions_around(code).reversed().map(region => @place(region).name).join("") + @place(code).name
-}
-
-// A place's name alone, then after each of its regions from the outermost, and then after them all.
-fn Quake.forms_of(self, code: Int) -> List<Text> {
-  name = @place(code).name
-  var forms = @regions_around(code).reversed().map(region => @place(region).name + name)
-  forms.insert(0, name)
-  forms.push(@address(code))
-  forms
-}
-
-// A place's name after each choice of its regions, since people leave any of them out.
-fn Quake.spellings_of(self, code: Int) -> List<Text> {
-  var addresses: List<Text> = [@place(code).name]
-  for region in @regions_around(code) {
-    addresses.append(addresses.map(inner => @place(region).name + inner))
-  }
-
-  addresses
-}
-
-// Returns the places that a viewer could take a label for.
-fn Quake.meanings_of(self, label: Str) -> List<Place> {
-  wanted = reading(label)
-  namesakes = @places.filter(place => wanted.ends_with(reading(place.name)))
-  namesakes.filter(place => @spellings_of(place.code).any(form => reading(form) == wanted))
-}
-
-fn without_last(text: Str) -> Text {
-  chars = text.char_list()
-  chars[..chars.size - 1].map(c => "{c}").join("")
-}
-
-fn Quake.shown_name(self, code: Int) -> Text {
-  name = @place(code).name
-  if @short_towns.has(code) { without_last(name) } else { name }
-}
-
-// Returns the short towns that a viewer could take a label for.
-fn Quake.short_meanings_of(self, label: Str) -> List<Place> {
-  @short_towns.map(town => @place(town)).filter(town => {
-    @spellings_of(town.code).any(form => reading(without_last(form)) == reading(label))
-  })
 }
 
 // A viewer knows a short town by its whole name too.
-fn expect_one_meaning(label: Str, code: Int, quake: Quake) {
-  fits = quake.meanings_of(label) + quake.short_meanings_of(label)
+fn expect_one_meaning(label: Str, code: Int, country: Country) {
+  fits = country.meanings_of(label) + country.short_meanings_of(label)
   expect fits.any(place => place.code == code)
-  expect fits.all(place => quake.towns_in(place.code) == quake.towns_in(code))
+  expect fits.all(place => country.towns_in(place.code) == country.towns_in(code))
 }
 
 // With no shared names, a due region is passed over only if it's too wide, has just one child or
@@ -368,70 +269,19 @@ fn expect_largest_regions(
   screen: Screen,
 ) {
   for entry in entries {
-    expect entry.text == quake.change_since(viewer, entry.place).1 + quake.shown_name(entry.place)
+    expect entry.text
+      == quake.change_since(viewer, entry.place).1 + quake.country.shown_name(entry.place)
     if entry.intensity is none { continue }
-    for region in quake.regions_around(entry.place) {
-      agrees = quake.towns_in(region)
+    for region in quake.country.regions_around(entry.place) {
+      agrees = quake.country.towns_in(region)
         .all(town => due.has(town) and quake.level_of(town) == level(entry.intensity))
-      text = quake.change_since(viewer, region).1 + quake.place(region).name
-      has_one_child = quake.places.count(place => place.parent == region) == 1
+      text = quake.change_since(viewer, region).1 + quake.country.place(region).name
+      has_one_child = quake.country.places.count(place => place.parent == region) == 1
       expect not agrees
         or 10 + cells(text) > screen.width
         or has_one_child
         or quake.is_partly_overstated(region, viewer)
     }
-  }
-}
-
-fn Quake.children_of(self, parent: Int?) -> List<Int> {
-  @places.filter(place => place.parent == parent).map(place => place.code)
-}
-
-// Returns none for a region that's never named, or a town that can't be.
-fn Quake.whole_label_of(self, code: Int) -> Text? {
-  if @children_of(code).size == 1 { return none }
-  for form in @forms_of(code) {
-    if @meanings_of(form).all(other => @towns_in(other.code) == @towns_in(code)) { return form }
-  }
-
-  none
-}
-
-fn Quake.label_of(self, code: Int) -> Text? {
-  label = try @whole_label_of(code)
-  if @short_towns.has(code) { without_last(label) } else { label }
-}
-
-// Whether a town's short label and a kind of place start some way of writing other towns' place.
-fn Quake.starts_another_name(self, label: Str, town: Int) -> Bool {
-  starts = "都道府県市区町村".char_list().map(kind => reading("{label}{kind}"))
-  @places.any(place => {
-    forms = @spellings_of(place.code).map(form => reading(form))
-    forms.any(form => starts.any(start => form.starts_with(start)))
-      and @towns_in(place.code) != [town]
-  })
-}
-
-// Shortens the towns that the ticket says to, except where a name could then mean two places.
-fn Quake.shorten_names(edit self) {
-  @short_towns = @towns().filter(town => {
-    name = @place(town).name
-    label = @whole_label_of(town) else panic("town {town} has no label")
-    guesses = ["", "市", "町", "村"].flat_map(ending => @meanings_of(without_last(label) + ending))
-    name.char_list().last() is some('市' | '町' | '村')
-      and cells(without_last(name)) >= 4
-      and guesses.all(guess => @towns_in(guess.code) == [town])
-      and not @starts_another_name(without_last(label), town)
-  })
-
-  loop {
-    mistaken = @places.flat_map(place => {
-      label = @label_of(place.code) else return List<Place>()
-      @short_meanings_of(label).filter(town => @towns_in(place.code) != [town.code])
-    })
-
-    if mistaken.is_empty() { return }
-    @short_towns.retain(code => not mistaken.any(town => town.code == code))
   }
 }
 
@@ -446,9 +296,9 @@ fn Quake.names_at(
   due: [Int],
   width: Int,
 ) -> List<Name> {
-  children = @children_of(code)
-  agrees = @towns_in(code).all(town => due.has(town) and @level_of(town) == wanted)
-  if agrees and not @is_partly_overstated(code, viewer) and @label_of(code) is some(label) {
+  children = @country.children_of(code)
+  agrees = @country.towns_in(code).all(town => due.has(town) and @level_of(town) == wanted)
+  if agrees and not @is_partly_overstated(code, viewer) and @country.label_of(code) is some(label) {
     text = @change_since(viewer, code).1 + label
     is_named = children.is_empty() or (wanted > 0 and 10 + cells(text) <= width)
     if is_named { return [Name { place: code, text }] }
@@ -461,16 +311,12 @@ fn Quake.names_at(
 fn Quake.names(self, viewer: Viewer, due: [Int], width: Int) -> List<Name> {
   var names = List<Name>()
   for wanted in reverse 0..10 {
-    for top in @children_of(none) { names.append(@names_at(wanted, top, viewer, due, width)) }
+    for top in @country.children_of(none) {
+      names.append(@names_at(wanted, top, viewer, due, width))
+    }
   }
 
   names
-}
-
-// The width of a line with the longest town and a mark.
-fn Quake.safe_width(self) -> Int {
-  labels = @towns().filter_map(town => @label_of(town))
-  12 + (labels.map(label => cells(label)).max() else panic("there's at least one town"))
 }
 
 // A third of them are below the safe width.
@@ -482,7 +328,7 @@ fn random_screen(edit rng: random.Rng, safe_width: Int) -> Screen {
 // Returns each reason to refuse a bulletin.
 fn Quake.problems(self, viewer: Viewer, screen: Screen, limits: Limits) -> List<Problem> {
   var problems = List<Problem>()
-  towns = @towns()
+  towns = @country.towns()
   for report in @reports {
     if @reports.any(other => other.id == report.id and other != report) {
       problems.push(:conflicting_reports(report.id))
@@ -612,13 +458,13 @@ fn checked_bulletin(
 }
 
 // Makes an atlas as a caller would, who renames each town that's refused and tries again.
-fn checked_atlas(edit quake: Quake) -> Atlas {
+fn checked_atlas(edit country: Country) -> Atlas {
   loop {
-    unclear = quake.towns().filter(town => quake.label_of(town) is none)
-    atlas = Atlas.new(quake.places) catch problem {
+    unclear = country.towns().filter(town => country.label_of(town) is none)
+    atlas = Atlas.new(country.places) catch problem {
       :same_name(town) = problem else panic("good places were refused: {problem}")
       expect unclear.has(town)
-      for edit place in quake.places {
+      for edit place in country.places {
         if place.code == town { place.name = "第{town}{place.name}" }
       }
 
@@ -626,35 +472,39 @@ fn checked_atlas(edit quake: Quake) -> Atlas {
     }
 
     expect unclear.is_empty()
-    expect_clear_names(atlas, quake)
+    expect_clear_names(atlas, country)
     return atlas
   }
 }
 
-fn expect_clear_names(atlas: Atlas, quake: Quake) {
-  for area in atlas.areas { expect_one_meaning(area.label, area.code, quake) }
+fn expect_clear_names(atlas: Atlas, country: Country) {
+  for area in atlas.areas { expect_one_meaning(area.label, area.code, country) }
   expect Set.of(atlas.areas.map(area => reading(area.label))).size == atlas.areas.size
-  expect captions.safe_width(atlas) == quake.safe_width()
+  expect captions.safe_width(atlas) == country.safe_width()
+}
+
+fn expect_same_labels(atlas: Atlas, country: Country) {
+  for place in country.places {
+    area = atlas.areas.first_where(area => area.code == place.code)
+    expect area?.label == country.label_of(place.code)
+  }
 }
 
 // Returns an atlas with whole names, and one with short names, which the model then goes by.
-fn checked_short_atlas(edit quake: Quake) -> (Atlas, Atlas) {
-  whole = checked_atlas(edit quake)
-  short = Atlas.with_short_names(quake.places)
-  quake.shorten_names()
-  expect_clear_names(short, quake)
+fn checked_short_atlas(edit country: Country) -> (Atlas, Atlas) {
+  whole = checked_atlas(edit country)
+  short = Atlas.with_short_names(country.places)
+  country.shorten_names()
+  expect_clear_names(short, country)
   (whole, short)
 }
 
 test "every name in an atlas means one place" (seed: u32) {
   var rng = random.new(seed)
   for _ in 0..20 {
-    var quake = Quake { places: random_places(edit rng, true) }
-    atlas = checked_atlas(edit quake)
-    for place in quake.places {
-      area = atlas.areas.first_where(area => area.code == place.code)
-      expect area?.label == quake.label_of(place.code)
-    }
+    var country = Country { places: random_places(edit rng, true) }
+    atlas = checked_atlas(edit country)
+    expect_same_labels(atlas, country)
   }
 }
 
@@ -669,12 +519,12 @@ fn random_limits(edit rng: random.Rng) -> Limits {
 
 fn check_series(seed: u32, may_share_names: Bool, next_limits: fn(edit random.Rng) -> Limits) {
   var rng = random.new(seed)
-  var quake = Quake { places: random_places(edit rng, may_share_names) }
-  atlas = checked_atlas(edit quake)
+  var quake = Quake { country: Country { places: random_places(edit rng, may_share_names) } }
+  atlas = checked_atlas(edit quake.country)
   var viewer = Viewer {}
   for _ in 0..5 {
     quake.add_news(edit rng)
-    screen = random_screen(edit rng, quake.safe_width())
+    screen = random_screen(edit rng, quake.country.safe_width())
     limits = next_limits(edit rng)
 
     var garbled = copy quake
@@ -714,8 +564,8 @@ fn Quake.add_second_thoughts(edit self, edit rng: random.Rng) {
 test "a long bulletin is cut to its page limit as the model cuts it" (seed: u32) {
   var rng = random.new(seed)
   for _ in 0..4 {
-    var quake = Quake { places: random_places(edit rng, false, most: 30) }
-    atlas = Atlas.new(quake.places)
+    var quake = Quake { country: Country { places: random_places(edit rng, false, most: 30) } }
+    atlas = Atlas.new(quake.country.places)
     var viewer = Viewer {}
     quake.add_news(edit rng)
     for _ in 0..8 {
@@ -729,9 +579,9 @@ test "a long bulletin is cut to its page limit as the model cuts it" (seed: u32)
 }
 
 test "a bulletin can stop short of its limit, if the next name would split a line in two" {
-  var quake = Quake { places: [] }
+  var quake = Quake { country: Country { places: [] } }
   for code, name in ["津市", "かすみがうら市", "関市", "つくばみらい市"] {
-    quake.places.push(Place { code, parent: none, name })
+    quake.country.places.push(Place { code, parent: none, name })
     quake.reports.push(Report {
       id: code,
       town: code,
@@ -739,7 +589,7 @@ test "a bulletin can stop short of its limit, if the next name would split a lin
     })
   }
 
-  (atlas, screen) = (Atlas.new(quake.places), Screen { width: 28, height: 1 })
+  (atlas, screen) = (Atlas.new(quake.country.places), Screen { width: 28, height: 1 })
   first = captions.compose(atlas, quake.reports, [], screen, none)
   quake.corrections = [0, 2].map(report => Correction { report, intensity: :four })
   next = checked_bulletin(atlas, quake, screen, Viewer { seen: [first] }, Limits { pages: 3 })
@@ -752,13 +602,13 @@ fn check_changing_atlas(
   next_limits: fn(edit random.Rng) -> Limits,
 ) {
   var rng = random.new(seed)
-  var quake = Quake { places: random_places(edit rng, may_share_names) }
+  var quake = Quake { country: Country { places: random_places(edit rng, may_share_names) } }
   var viewer = Viewer {}
   for _ in 0..5 {
     quake.add_news(edit rng)
     quake.revise_places(edit rng)
-    atlas = checked_atlas(edit quake)
-    screen = random_screen(edit rng, quake.safe_width())
+    atlas = checked_atlas(edit quake.country)
+    screen = random_screen(edit rng, quake.country.safe_width())
     limits = next_limits(edit rng)
 
     // If the previous bulletin is refused, the caller starts again without it.
@@ -781,14 +631,11 @@ test "a bulletin with limits can follow one from another atlas" (seed: u32, may_
 test "short names are those that the model gives, and each means one place" (seed: u32) {
   var rng = random.new(seed)
   for _ in 0..10 {
-    var quake = Quake { places: random_places(edit rng, true) }
-    quake.add_endings(edit rng)
-    quake.add_namesakes(edit rng)
-    (_, atlas) = checked_short_atlas(edit quake)
-    for place in quake.places {
-      area = atlas.areas.first_where(area => area.code == place.code)
-      expect area?.label == quake.label_of(place.code)
-    }
+    var country = Country { places: random_places(edit rng, true) }
+    add_endings(edit country, edit rng)
+    add_namesakes(edit country, edit rng)
+    (_, atlas) = checked_short_atlas(edit country)
+    expect_same_labels(atlas, country)
   }
 }
 
@@ -801,14 +648,14 @@ test "bulletins with short names keep every rule, and say what whole names would
   may_share_names: Bool,
 ) {
   var rng = random.new(seed)
-  var quake = Quake { places: random_places(edit rng, may_share_names) }
-  quake.add_endings(edit rng)
-  quake.add_namesakes(edit rng)
-  (whole, short) = checked_short_atlas(edit quake)
+  var quake = Quake { country: Country { places: random_places(edit rng, may_share_names) } }
+  add_endings(edit quake.country, edit rng)
+  add_namesakes(edit quake.country, edit rng)
+  (whole, short) = checked_short_atlas(edit quake.country)
   var viewer = Viewer {}
   for _ in 0..5 {
     quake.add_news(edit rng)
-    screen = random_screen(edit rng, quake.safe_width())
+    screen = random_screen(edit rng, quake.country.safe_width())
     limits = random_limits(edit rng)
     bulletin = checked_bulletin(short, quake, screen, viewer, limits) else continue
     if limits.pages is none and screen.width >= captions.safe_width(whole) {
