@@ -126,9 +126,9 @@ fn Broadcast.names_at(self, wanted: Int, code: Int, due: [Int], width: Int) -> L
 
 // The page limit, for rules 2, 6 and 9.
 
-// Chooses among a whole bulletin's names one at a time, for so many lines and a closing line.
-pub fn Broadcast.choose(self, whole: Bulletin, width: Int, lines: Int) -> List<Entry> {
-  names = all_entries(whole)
+// Chooses among an unlimited bulletin's names one by one, for so many lines and a closing line.
+pub fn Broadcast.choose(self, unlimited: Bulletin, width: Int, lines: Int) -> List<Entry> {
+  names = all_entries(unlimited)
   var queue = List<Entry>()
   for weight in reverse 1..10 {
     equals = names.filter(name => @weight_of(name) == weight)
