@@ -62,11 +62,11 @@ printf '1 - \227\326\223\207\n' > $out/shift_jis.txt
 refused "UTF-8" '' $out/shift_jis.txt 40 4
 refused "UTF-8" '' $out/shift_jis.txt 40 4 short
 
-for script in changes limits short_names damaged nationwide; do
+for script in changes limits short_names damaged nationwide readme; do
   python3 -B test/$script.py $out/caption $memory_checker
 done
 
-# The example in README.md.
+# The C example in README.md.
 sed -n '/^```c$/,/^```$/{/^```/!p;}' README.md > $out/example.c
 cc -Wall -Wextra -Werror -iquote $out $out/example.c $out/libcaptions.a -pthread -o $out/example
 $memory_checker $out/example > $out/example.txt

@@ -2,18 +2,8 @@
 //
 //     caption PLACES WIDTH HEIGHT [short] < FEED
 //
-// With short, towns are shown without a last 市, 町 or 村, where that's still clear.
-//
-// PLACES has a line "CODE PARENT NAME" for each place, with - for no parent. FEED has these lines:
-//
-//     report ID TOWN INTENSITY    where INTENSITY is 1 2 3 4 5- 5+ 6- 6+ or 7
-//     correct ID INTENSITY
-//     withdraw ID
-//     lowest INTENSITY            sets the lowest intensity for later bulletins, and - lifts it
-//     pages COUNT                 does the same for the page limit
-//     air                         prints a bulletin of everything so far
-//
-// Both may have blank lines, and comments that start with #. It exits with 1 at the first problem.
+// README.md gives the formats of PLACES and FEED, and says what short does. The caller exits with 1
+// at the first problem.
 #include <errno.h>
 #include <stdio.h>
 #include <stdlib.h>
