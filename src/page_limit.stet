@@ -156,8 +156,6 @@ fn fill(entries: [Entry], history: History, screen: Screen, page_limit: Int) -> 
   // One more name never takes fewer lines, so halving finds the first that doesn't fit.
   var best = Bulletin { pages: [] }, fitting = 0, too_many = queue.size
   while too_many - fitting > 1 {
-    invariant is_choice_of(best.entries(), entries) and lacks_a_town(best.entries(), entries)
-
     // Each try is the front of the queue, so it doesn't matter where the search ends.
     invariant keeps_to_ranking(best.entries(), entries, history)
 

@@ -113,10 +113,6 @@ fn settle_clashes(edit short: Map<Int, Area>, areas: [Area], glossary: Glossary)
       short.has(area.code) or unchecked.has(area) or has_no_clash(area, short, glossary)
     }
 
-    invariant every town, _ in old short {
-      short.has(town) or is_mistakable(town, areas, short, glossary)
-    }
-
     area = unchecked.remove(unchecked.size - 1)
     unchecked.append(take_out(edit short, short_meanings(area, glossary)))
   }

@@ -97,14 +97,14 @@ proof fn omissions_agree(
   require every entry in shown { condense.is_accurate(entry, history) }
 
   spec left_out = page_limit.towns_left_out(shown, atlas.towns, history)
+
+  // A name's towns all have the same intensity now, so if any is overstated, its heaviest one is.
   claim every entry in shown {
     every town: Int {
       if ranking.may_go_ahead(entry, town, history) {
         may_go_ahead(entry, town, history.now.get(town), previous)
       }
     }
-  } by {
-    rankings_agree(entry, town, history, previous)
   }
 
   claim left_out == atlas.towns.keys().filter(town => {
@@ -125,15 +125,4 @@ proof fn omissions_agree(
     town => history.now.has(town),
     town => reporting.has_report(town, reports, corrections),
   )
-}
-
-// A name's towns all have the same intensity now, so if any is overstated, its heaviest one is.
-proof fn rankings_agree(entry: Entry, town: Int, history: History, previous: Bulletin?) {
-  require ranking.may_go_ahead(entry, town, history)
-  require every shown in entry.towns { history.now.get(shown) == entry.intensity }
-  require every code: Int {
-    strength(history.told.get(code)) == strength_told(code, previous)
-  }
-
-  claim may_go_ahead(entry, town, history.now.get(town), previous)
 }

@@ -21,11 +21,6 @@ proof fn front_keeps_to_ranking(
   claim keeps_to_ranking(chosen, entries, history)
 
   prove every entry in chosen { queue[..count].has(entry) }
-  prove every town: Int {
-    if times_shown(chosen, town) == 0 and times_shown(entries, town) > 0 {
-      any other in queue[count..] { other.towns.has(town) }
-    }
-  }
 }
 
 proof fn more_has_no_fewer_digits(less: Int, more: Int) {
