@@ -254,8 +254,9 @@ in front. With short names, only a town loses anything, and that's just its endi
 exactly when all of these hold:
 - At least four cells of its own name remain.
 - The short name doesn't read as another place, even with 市, 町 or 村 after it.
-- Nor does it read as all that comes before a 都, 道, 府, 県, 市, 区, 町 or 村 in another's name.
-- No other place's name on air would read as the short one.
+- Nor does it read as all that comes before a 都, 道, 府, 県, 市, 区, 町 or 村 in another place's
+  name, whichever of that place's regions you put in front.
+- No other place's name on air would read as the shortened town, as 石川県能登 would for 能登町.
 
 **Pages fit.** Every line fits the width, every page the height, and the bulletin its page limit.
 Each line but the closing one is a margin and whole names, so no name is cut, and each name is under
